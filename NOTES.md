@@ -1,0 +1,21 @@
+# Notes
+
+## Open questions about the spec
+- **May the player swap a fixed tile?** The spec says that fixed tiles never change, so here they
+  can't be swapped, though they count in lines. That's the safer reading: a dealt board has a move
+  in either kind of game. If fixed tiles can move in yours, boards whose only move needs one are
+  never dealt.
+- **Do the count and the odds include boards with no move?** Here they do. They cover every filling
+  with no ready-made line, and only dealing discards. On a small level, the odds among dealt boards
+  can therefore differ from the reported ones.
+- **How narrow is narrow?** The spec gives no width, so the only limit is memory, which the user
+  can raise.
+
+## Rules that must always hold
+1. No dealt board opens with three of one color in a row or a column. A hole interrupts a line.
+2. Every dealt board offers a swap of two neighbors that makes a line.
+3. A dealt board has my holes and my fixed tiles where I put them, and one of my colors everywhere
+   else.
+4. The count and the odds are exact, however large the numbers get.
+5. Every playable board is as likely to be dealt as any other.
+6. When the attempts run out I'm told so, and I'm not told that no playable board exists.
