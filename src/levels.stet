@@ -1,0 +1,75 @@
+// A level as its designer drew it, and the text format that it's read from.
+
+// A position in the level's palette.
+pub type Color = u8 where it < 4
+
+pub type Cell = hole | open | fixed(Color)
+
+// The letter of each color.
+pub type Palette = List<u8> where 3 <= it.size <= 4
+
+pub data Level { palette: Palette, width: Size, rows: List<List<Cell>> }
+  where width > 0 and rows.size > 0 and rows.all(row => row.size == width)
+
+pub fn Level.height(self) -> Size { @rows.size }
+
+pub table Problem | message: Str {
+  no_palette      | "expected a line such as 'colors RGB'"
+  bad_palette     | "the colors must be three or four different letters or digits"
+  no_rows         | "expected the board's rows after the colors"
+  uneven_row      | "this row isn't as long as the first"
+  unknown_cell    | "a cell must be '.', '#' or one of the level's colors"
+}
+
+pub data ParseError { line_number: Int, problem: Problem }
+
+// Reads a line such as "colors RGB", and then a line for each row. Skips blank lines.
+pub fn parse(text: Str) -> Level {
+  var palette: Palette? = none, rows = List<List<Cell>>()
+  lines = text.trim_prefix("\u{feff}").lines()
+  for index, padded in lines {
+    line = padded.trim()
+    if line.is_empty() { continue }
+
+    line_number = index + 1
+    if palette is some(letters) {
+      row = parse_row(line, letters) catch problem { fail ParseError { line_number, problem } }
+      if rows.first() is some(first) and first.size != row.size {
+        fail ParseError { line_number, problem: :uneven_row }
+      }
+
+      rows.push(row)
+    } else {
+      palette = parse_palette(line) catch problem { fail ParseError { line_number, problem } }
+    }
+  }
+
+  end = lines.size + 1
+  letters = palette else fail ParseError { line_number: end, problem: :no_palette }
+  first = rows.first() else fail ParseError { line_number: end, problem: :no_rows }
+  Level { palette: letters, width: first.size, rows }
+}
+
+fn parse_palette(line: Str) -> Palette {
+  ["colors", word] = line.words().list() else fail Problem.no_palette
+  letters = copy word.bytes
+  if letters.any(letter => not (letter.is_letter() or letter.is_digit())) {
+    fail Problem.bad_palette
+  }
+
+  if Set.of(letters).size != letters.size { fail Problem.bad_palette }
+  Palette.of(letters) else fail Problem.bad_palette
+}
+
+fn parse_row(line: Str, palette: Palette) -> List<Cell> {
+  var row = List<Cell>()
+  for symbol in line.bytes {
+    row.push(match symbol {
+      '#' => :hole
+      '.' => :open
+      else => :fixed(Color(palette.find(symbol) else fail Problem.unknown_cell))
+    })
+  }
+
+  row
+}

@@ -1,0 +1,34 @@
+// These tests run the real main on a simulated machine.
+import server/scenarios { CommandResult, run_command, start_command }
+
+const files = [("strip", "colors RGB\n...\n"), ("ragged", "colors RGB\n...\n..\n")]
+
+fn with_tool(scene: fn()) {
+  scenarios.run(main, autostart: false, files: files.map(x => (x.0, x.1.bytes)), scene)
+}
+
+fn refusal(exit_code: u8, message: Str) -> CommandResult {
+  CommandResult { exit_code, stderr: "quiet-boards: {message}\n" }
+}
+
+test "reads a level from a file or from standard input" with scenarios {
+  with_tool(() => {
+    expect run_command("strip") == CommandResult { stdout: "3 by 1\n" }
+    expect run_command("-", input: "colors RGBY\n.\n#\n") == CommandResult { stdout: "1 by 2\n" }
+  })
+}
+
+test "refuses a level that's missing or malformed" with scenarios {
+  with_tool(() => {
+    expect run_command("x") == refusal(2, "\"x\": no such file or folder")
+    expect run_command("ragged") == refusal(2, "line 3: this row isn't as long as the first")
+  })
+}
+
+test "a reader that goes away ends the tool with 141" with scenarios {
+  with_tool(() => {
+    process = start_command("strip")
+    process.close_output()
+    expect process.wait_for_exit(1m) == 141
+  })
+}
