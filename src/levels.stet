@@ -5,6 +5,9 @@ pub type Color = u8 where it < 4
 
 pub type Cell = hole | open | fixed(Color)
 
+// What a filled board has in a cell. It's none in a hole.
+pub type Tile = Color?
+
 // The letter of each color.
 pub type Palette = List<u8> where 3 <= it.size <= 4
 
@@ -12,6 +15,20 @@ pub data Level { palette: Palette, width: Size, rows: List<List<Cell>> }
   where width > 0 and rows.size > 0 and rows.all(row => row.size == width)
 
 pub fn Level.height(self) -> Size { @rows.size }
+
+// Treats everything beyond the edges as a hole.
+pub fn Level.cell(self, row: Int, column: Int) -> Cell {
+  if 0 <= row < @rows.size and 0 <= column < @width { @rows[row][column] } else { :hole }
+}
+
+// Lists what a filled board could have here, if lines didn't matter.
+pub fn Level.choices(self, row: Int, column: Int) -> List<Tile> {
+  match @cell(row, column) {
+    :hole => [none]
+    :open => List.filled_by(@palette.size, color => some(Color(color)))
+    :fixed(color) => [some(color)]
+  }
+}
 
 pub table Problem | message: Str {
   no_palette      | "expected a line such as 'colors RGB'"

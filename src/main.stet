@@ -3,11 +3,15 @@ import cli
 import io
 import system
 import ./levels { Level }
+import ./sweep
 
-// Reads a tile-matching level.
-data Options { level: cli.FileOrDash }
+// Counts the ways to fill a tile-matching level with no three of one color in a line.
+data Options { command: Command }
 
-Options is cli.Cli { level as "LEVEL" }
+type Command =
+  | count(level: cli.FileOrDash)  // print how many fillings have no line
+
+Options is cli.Cli { command as "COMMAND" }
 
 table Exit    | code: u8 {
   bad_input   | 2
@@ -34,8 +38,9 @@ fn print(text: Str) {
 }
 
 fn run(options: Options) {
-  level = read_level(options.level)
-  print("{level.width} by {level.height()}\n")
+  match options.command {
+    :count(file) => print("{sweep.count(read_level(file))}\n")
+  }
 }
 
 fn main() -> u8 {

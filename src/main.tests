@@ -11,23 +11,23 @@ fn refusal(exit_code: u8, message: Str) -> CommandResult {
   CommandResult { exit_code, stderr: "quiet-boards: {message}\n" }
 }
 
-test "reads a level from a file or from standard input" with scenarios {
+test "counts a level from a file or from standard input" with scenarios {
   with_tool(() => {
-    expect run_command("strip") == CommandResult { stdout: "3 by 1\n" }
-    expect run_command("-", input: "colors RGBY\n.\n#\n") == CommandResult { stdout: "1 by 2\n" }
+    expect run_command("count strip") == CommandResult { stdout: "24\n" }
+    expect run_command("count -", input: "colors RGBY\n.\n#\n") == CommandResult { stdout: "4\n" }
   })
 }
 
 test "refuses a level that's missing or malformed" with scenarios {
   with_tool(() => {
-    expect run_command("x") == refusal(2, "\"x\": no such file or folder")
-    expect run_command("ragged") == refusal(2, "line 3: this row isn't as long as the first")
+    expect run_command("count x") == refusal(2, "\"x\": no such file or folder")
+    expect run_command("count ragged") == refusal(2, "line 3: this row isn't as long as the first")
   })
 }
 
 test "a reader that goes away ends the tool with 141" with scenarios {
   with_tool(() => {
-    process = start_command("strip")
+    process = start_command("count strip")
     process.close_output()
     expect process.wait_for_exit(1m) == 141
   })

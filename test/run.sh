@@ -19,11 +19,11 @@ expect_text() {
 }
 
 printf 'colors RGB\n...\n' > in
-printf '3 by 1\n' > expected
-expect_exit 0 "$PROGRAM" in
+printf '24\n' > expected
+expect_exit 0 "$PROGRAM" count in
 diff expected out
 
-expect_exit 2 "$PROGRAM" missing
+expect_exit 2 "$PROGRAM" count missing
 expect_text err 'no such file or folder'
 
 expect_exit 0 "$PROGRAM" --help

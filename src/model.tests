@@ -1,0 +1,97 @@
+// A slow, plain model of the spec, for the other tests to compare with. It works on the characters
+// of a drawing, and shares no code with the program.
+
+pub type Drawing = List<List<u8>>
+
+// Most of a generated level's cells are open, as in a real one.
+pub table Symbol | byte: u8 {
+  open           | '.'
+  also_open      | '.'
+  open_again     | '.'
+  hole           | '#'
+  red            | 'R'
+  green          | 'G'
+}
+
+type Side = Int where 1 <= it <= 5
+
+pub data Sketch { has_four_colors: Bool, width: Side, height: Side, symbols: [Symbol; 25] }
+
+pub data Sample { colors: Text, rows: Drawing }
+
+// The model lists every filling, so the cells after this many open ones are made blue or holes.
+const max_open_cells = 6
+
+pub fn Sketch.sample(self) -> Sample {
+  var rows = List<List<u8>>(), open_cells = 0
+  for row in 0..@height {
+    var line = List<u8>()
+    for column in 0..@width {
+      byte = @symbols[row * 5 + column].byte
+      if byte == '.' { open_cells += 1 }
+      stand_in: u8 = if (row + column) % 3 == 0 { '#' } else { 'B' }
+      line.push(if byte == '.' and open_cells > max_open_cells { stand_in } else { byte })
+    }
+
+    rows.push(line)
+  }
+
+  Sample { colors: if @has_four_colors { "RGBY" } else { "RGB" }, rows }
+}
+
+// Levels with more open cells than a generated one has, with a slash between rows.
+table Chosen | colors: Str | rows: Str {
+  square     | "RGB"       | ".../.../..."
+  column     | "RGBY"      | "./././././."
+  row        | "RGBY"      | "......"
+  ring       | "RGB"       | ".../.#./..."
+  ragged     | "RGB"       | "#..#/R..G/#.R./.#.#"
+  tall       | "RGBY"      | "Y./.Y/Y./#./.Y/Y."
+  wide       | "RGB"       | "R.R.B/..#../G.G.B"
+  cornered   | "RGB"       | "RR.GG/##B##/##B##"
+  fixed_line | "RGB"       | "R./R./R."
+  only_holes | "RGB"       | "##/##"
+}
+
+pub fn chosen_samples() -> List<Sample> {
+  Chosen.all.map(level => Sample { colors: level.colors, rows: drawing(level.rows) })
+}
+
+pub fn drawing(rows: Str) -> Drawing { rows.split('/').map(row => copy row.bytes) }
+
+pub fn text_of(rows: Drawing) -> Text { rows.map(row => "{row.utf8_lossy()}\n").join("") }
+
+// The contents of the level's file.
+pub fn Sample.text(self) -> Text { "colors {@colors}\n{text_of(@rows)}" }
+
+fn is_run(a: u8, b: u8, c: u8) -> Bool { a != '#' and a == b and a == c }
+
+pub fn has_line(rows: Drawing) -> Bool {
+  for y, row in rows {
+    for x, tile in row {
+      if x >= 2 and is_run(tile, row[x - 1], row[x - 2]) { return true }
+      if y >= 2 and is_run(tile, rows[y - 1][x], rows[y - 2][x]) { return true }
+    }
+  }
+
+  false
+}
+
+// Tries every color in every open cell, and keeps the boards that have no line.
+pub fn Sample.fillings(self) -> List<Drawing> {
+  var found = List<Drawing>(), board = copy @rows
+  for number in 0..@colors.size.pow(@rows.sum(row => row.count(cell => cell == '.'))) {
+    var rest = number
+    for y, row in @rows {
+      for x, cell in row {
+        if cell != '.' { continue }
+        board[y][x] = @colors[rest % @colors.size]
+        rest /= @colors.size
+      }
+    }
+
+    if not has_line(board) { found.push(board) }
+  }
+
+  found
+}

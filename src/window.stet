@@ -1,0 +1,130 @@
+// What the sweep remembers as it goes through a level in reading order: the latest cell of each
+// column. That window has the two cells to the left of the next one, and the cell above it.
+//
+// A state of the window is a number, with a digit for each cell and the oldest cell first. A digit
+// is a position in that cell's list of marks, so holes and fixed tiles make for fewer states.
+import ./levels { Level, Tile }
+
+// A tile is paired if it matches the one above, and the cell below could make that a line.
+pub data Mark { tile: Tile, is_paired: Bool }
+
+// Lists all that the sweep might remember of a cell.
+pub fn marks(level: Level, row: Int, column: Int) -> List<Mark> {
+  var found = List<Mark>()
+  for tile in level.choices(row, column) {
+    found.push(Mark { tile, is_paired: false })
+    if can_be(level, row - 1, column, tile) and can_be(level, row + 1, column, tile) {
+      found.push(Mark { tile, is_paired: true })
+    }
+  }
+
+  found
+}
+
+fn can_be(level: Level, row: Int, column: Int, tile: Tile) -> Bool {
+  tile is not none and level.choices(row, column).has(tile)
+}
+
+// One way to fill a cell, and the digit that remembers it.
+pub data Placement { tile: Tile, digit: Int }
+
+// Lists the ways to fill a cell that don't finish a line in its column.
+pub fn placements(level: Level, row: Int, column: Int, above: Mark) -> List<Placement> {
+  digits = marks(level, row, column)
+  var found = List<Placement>()
+  for tile in level.choices(row, column) {
+    if above.is_paired and above.tile == tile { continue }
+
+    is_paired = above.tile == tile and can_be(level, row + 1, column, tile)
+    digit = digits.find(Mark { tile, is_paired }) else panic("every mark of a cell is listed")
+    found.push(Placement { tile, digit })
+  }
+
+  found
+}
+
+pub fn is_line(first: Tile, second: Tile, third: Tile) -> Bool {
+  first is not none and first == second and second == third
+}
+
+// How filling one cell changes the state. The cell above drops off the front and the new one goes
+// on the end. Whether that's allowed doesn't depend on the digits in the middle, so the links are
+// listed just for the states whose middle is 0, and every other middle has the same ones, shifted.
+pub data Step {
+  size_before: Size,
+  size_after: Size,
+  middles: Size,
+  shift_before: Size,
+  shift_after: Size,
+  links: List<Link>,
+}
+
+pub data Link { before: Size, after: Size }
+
+// Returns how many states the window has when it holds exactly this row.
+pub fn state_count(level: Level, row: Int) -> Size {
+  var count = 1
+  for column in 0..level.width { count *= marks(level, row, column).size }
+  count
+}
+
+// Returns a step for each cell of the row.
+pub fn steps(level: Level, row: Int) -> List<Step> {
+  var found = List<Step>(), size = state_count(level, row - 1)
+  for column in 0..level.width {
+    next = step(level, row, column, size)
+    size = next.size_after
+    found.push(next)
+  }
+
+  found
+}
+
+fn step(level: Level, row: Int, column: Int, size_before: Size) -> Step {
+  oldest = marks(level, row - 1, column)
+  second_left = marks(level, row, column - 2)
+  left = marks(level, row, column - 1)
+  radix = marks(level, row, column).size
+  kept = size_before / oldest.size
+  recent_states = second_left.size * left.size
+
+  var links = List<Link>()
+  for oldest_digit, above in oldest {
+    for placement in placements(level, row, column, above) {
+      for recent in 0..recent_states {
+        if is_line(
+          second_left[recent / left.size].tile,
+          left[recent % left.size].tile,
+          placement.tile,
+        ) {
+          continue
+        }
+
+        links.push(Link {
+          before: oldest_digit * kept + recent,
+          after: recent * radix + placement.digit,
+        })
+      }
+    }
+  }
+
+  Step {
+    size_before,
+    size_after: kept * radix,
+    middles: kept / recent_states,
+    shift_before: recent_states,
+    shift_after: recent_states * radix,
+    links,
+  }
+}
+
+// Given a number for each state after the step, sums those that each state before it leads to.
+pub fn Step.sum_backward(self, after: [u64], edit before: List<u64>) {
+  before.clear()
+  before.grow_to(@size_before, 0)
+  for middle in 0..@middles {
+    edit sums = before[middle * @shift_before..]
+    terms = after[middle * @shift_after..]
+    for link in @links { sums[link.before] += terms[link.after] }
+  }
+}
