@@ -30,6 +30,15 @@ pub fn Level.choices(self, row: Int, column: Int) -> List<Tile> {
   }
 }
 
+pub fn Level.transposed(self) -> Level {
+  Level { palette: @palette, width: @rows.size, rows: transpose(@rows, @width) }
+}
+
+// Turns rows of this width into columns.
+pub fn transpose<T: Copy>(rows: [List<T>], width: Size) -> List<List<T>> {
+  List.filled_by(width, column => rows.map(row => row[column]))
+}
+
 pub table Problem | message: Str {
   no_palette      | "expected a line such as 'colors RGB'"
   bad_palette     | "the colors must be three or four different letters or digits"

@@ -3,15 +3,21 @@ import cli
 import io
 import system
 import ./levels { Level }
+import ./plans { Keeping, Plan }
 import ./sweep
 
 // Counts the ways to fill a tile-matching level with no three of one color in a line.
-data Options { command: Command }
+data Options {
+  memory: Positive = 4000,  // refuse a level that needs more megabytes than this
+  command: Command,
+}
+
+type Positive = Int where it >= 1
 
 type Command =
   | count(level: cli.FileOrDash)  // print how many fillings have no line
 
-Options is cli.Cli { command as "COMMAND" }
+Options is cli.Cli { memory as "--memory MB", command as "COMMAND" }
 
 table Exit    | code: u8 {
   bad_input   | 2
@@ -31,6 +37,18 @@ fn read_level(file: cli.FileOrDash) -> Level {
   }
 }
 
+fn plan_sweep(level: Level, keeping: Keeping, max_megabytes: Int) -> Plan {
+  plans.choose(level, keeping, max_megabytes) catch e {
+    message = match e {
+      :too_wide => "this level is too wide to sweep in either direction"
+      :needs_megabytes(needed) =>
+        "this level needs about {needed} MB, and --memory allows {max_megabytes}"
+    }
+
+    fail Failure { exit: :bad_input, message }
+  }
+}
+
 fn print(text: Str) {
   io.with_stdout(add => add(text)) catch e {
     fail Failure { exit: :output_lost, message: "the output is incomplete: {e.text()}" }
@@ -39,7 +57,10 @@ fn print(text: Str) {
 
 fn run(options: Options) {
   match options.command {
-    :count(file) => print("{sweep.count(read_level(file))}\n")
+    :count(file) => {
+      plan = plan_sweep(read_level(file), :latest_row, options.memory)
+      print("{sweep.count(plan.level)}\n")
+    }
   }
 }
 

@@ -1,0 +1,38 @@
+import ./model { Sketch }
+import ./sweep
+
+fn open_level(colors: Str, width: Size, height: Size) -> Level {
+  levels.parse("colors {colors}\n" + (".".repeat(width) + "\n").repeat(height))
+}
+
+test "a long level is swept along its length, whichever way it's drawn" {
+  keeping = each(Keeping.all)
+  tall = open_level("RGBY", 4, 40)
+  expect choose(tall, keeping, 100) == Plan { level: tall, is_transposed: false }
+  expect choose(open_level("RGBY", 40, 4), keeping, 100)
+    == Plan { level: tall, is_transposed: true }
+}
+
+test "a level has the same count either way" (sketch: Sketch) {
+  level = levels.parse(sketch.sample().text())
+  expect level.transposed().transposed() == level
+  expect sweep.count(level.transposed()) == sweep.count(level)
+}
+
+test "a refusal names the least memory that's accepted" {
+  level = open_level("RGBY", 8, 8)
+  expect choose(level, :latest_row, 939) fails :needs_megabytes(940)
+  expect choose(level, :latest_row, 940) succeeds
+  expect choose(level, :every_row, 940) fails :needs_megabytes(_)
+}
+
+test "no amount of memory admits a level whose states don't fit in a digit" {
+  expect choose(open_level("RGBY", 11, 11), :latest_row, Int.max_value()) fails :too_wide
+  expect choose(open_level("RGB", 100, 100), :every_row, Int.max_value()) fails :too_wide
+}
+
+test "holes and fixed tiles let a wider level fit" {
+  // Only the three open columns have more than one mark, so the window has 8 * 8 * 8 states.
+  level = levels.parse("colors RGBY\n" + "#R.G#R.G#R.G\n#G.R#G.R#G.R\n".repeat(6))
+  expect choose(level, :every_row, 1) succeeds
+}
