@@ -38,3 +38,19 @@ pub fn Counts.summed(self, size: Size, add_up: fn(edit List<u64>)) -> Counts {
   if carries.any(carry => carry != 0) { planes.push(carries) }
   Counts { size, planes }
 }
+
+// How many places a long multiplication of these counts by the other table's has.
+pub fn Counts.product_places(self, other: Counts) -> Int { @planes.size + other.planes.size - 1 }
+
+// For each state, works out one place of that multiplication, without carrying.
+pub fn Counts.products_at(self, place: Int, other: Counts, edit products: List<i128>) {
+  require other.size == @size
+
+  products.clear()
+  products.grow_to(@size, 0)
+  for k in max(0, place - other.planes.size + 1)..min(place + 1, @planes.size) {
+    ours = @planes[k]
+    theirs = other.planes[place - k]
+    for state in 0..@size { products[state] += u64(ours[state]) * u64(theirs[state]) }
+  }
+}

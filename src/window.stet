@@ -128,3 +128,14 @@ pub fn Step.sum_backward(self, after: [u64], edit before: List<u64>) {
     for link in @links { sums[link.before] += terms[link.after] }
   }
 }
+
+// Given a number for each state before the step, sums those that lead to each state after it.
+pub fn Step.sum_forward(self, before: [u64], edit after: List<u64>) {
+  after.clear()
+  after.grow_to(@size_after, 0)
+  for middle in 0..@middles {
+    edit sums = after[middle * @shift_after..]
+    terms = before[middle * @shift_before..]
+    for link in @links { sums[link.after] += terms[link.before] }
+  }
+}
