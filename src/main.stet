@@ -3,7 +3,9 @@ import cli
 import io
 import system
 import ./levels { Level }
+import ./odds
 import ./plans { Keeping, Plan }
+import ./report
 import ./sweep
 
 // Counts the ways to fill a tile-matching level with no three of one color in a line.
@@ -15,12 +17,18 @@ data Options {
 type Positive = Int where it >= 1
 
 type Command =
-  | count(level: cli.FileOrDash)  // print how many fillings have no line
+  | count(level: cli.FileOrDash)              // print how many fillings have no line
+  | odds(level: cli.FileOrDash, OddsOptions)  // print each cell's color odds among those fillings
+
+data OddsOptions {
+  exact: Bool,  // print numbers of fillings, and not percentages
+}
 
 Options is cli.Cli { memory as "--memory MB", command as "COMMAND" }
 
 table Exit    | code: u8 {
   bad_input   | 2
+  no_filling  | 3
   output_lost | 4
 }
 
@@ -55,12 +63,25 @@ fn print(text: Str) {
   }
 }
 
+fn no_filling() -> Failure {
+  Failure { exit: :no_filling, message: "every way to fill this level has a ready-made line" }
+}
+
+fn print_count(level: Level, max_megabytes: Int) {
+  plan = plan_sweep(level, :latest_row, max_megabytes)
+  print("{sweep.count(plan.level)}\n")
+}
+
+fn print_odds(level: Level, options: OddsOptions, max_megabytes: Int) {
+  found = odds.of(plan_sweep(level, :every_row, max_megabytes))
+  if found.fillings.is_zero() { fail no_filling() }
+  print(report.odds_text(level, found, options.exact))
+}
+
 fn run(options: Options) {
   match options.command {
-    :count(file) => {
-      plan = plan_sweep(read_level(file), :latest_row, options.memory)
-      print("{sweep.count(plan.level)}\n")
-    }
+    :count(file) => print_count(read_level(file), options.memory)
+    :odds(file, odds_options) => print_odds(read_level(file), odds_options, options.memory)
   }
 }
 

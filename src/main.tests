@@ -18,6 +18,40 @@ test "counts a level from a file or from standard input" with scenarios {
   })
 }
 
+test "prints the odds of each color in each cell" with scenarios {
+  level = "colors RGB\nRR.#\n.#..\n"
+  percentages = """
+    Fillings with no line: 54
+
+    Percent with R:
+     100   100     0     #
+    33.3     #  33.3  33.3
+
+    Percent with G:
+       0     0  50.0     #
+    33.3     #  33.3  33.3
+
+    Percent with B:
+       0     0  50.0     #
+    33.3     #  33.3  33.3
+
+    """
+  with_tool(() => {
+    expect run_command("odds -", input: level) == CommandResult { stdout: percentages }
+    expect run_command("odds - --exact", input: level).stdout
+      .contains("Fillings with R:\n54  54   0   #\n18   #  18  18\n")
+  })
+}
+
+test "a level that can't avoid a line has a count of 0, and no odds" with scenarios {
+  level = "colors RGB\nRR.GG\n##B##\n##B##\n"
+  with_tool(() => {
+    expect run_command("count -", input: level) == CommandResult { stdout: "0\n" }
+    expect run_command("odds -", input: level)
+      == refusal(3, "every way to fill this level has a ready-made line")
+  })
+}
+
 test "refuses a level that's missing or malformed" with scenarios {
   with_tool(() => {
     expect run_command("count x") == refusal(2, "\"x\": no such file or folder")

@@ -1,0 +1,15 @@
+fn percent_of(part: u64, whole: u64) -> Text {
+  percent(big.Nat.from_u64(part), big.Nat.from_u64(whole))
+}
+
+test percent_of {
+  0, 7               => "0"
+  7, 7               => "100"
+  1, 3               => "33.3"
+  2, 3               => "66.7"
+  1, 4               => "25.0"
+  1, 16              => "6.2"
+  1, 1000            => "0.1"
+  1, 1_000_000       => "<0.1"
+  999_999, 1_000_000 => ">99.9"
+}
