@@ -4,6 +4,7 @@
 // A state of the window is a number, with a digit for each cell and the oldest cell first. A digit
 // is a position in that cell's list of marks, so holes and fixed tiles make for fewer states.
 import ./levels { Level, Tile }
+import ./rules { is_line }
 
 // A tile is paired if it matches the one above, and the cell below could make that a line.
 pub data Mark { tile: Tile, is_paired: Bool }
@@ -41,10 +42,6 @@ pub fn placements(level: Level, row: Int, column: Int, above: Mark) -> List<Plac
   }
 
   found
-}
-
-pub fn is_line(first: Tile, second: Tile, third: Tile) -> Bool {
-  first is not none and first == second and second == third
 }
 
 // How filling one cell changes the state. The cell above drops off the front and the new one goes
