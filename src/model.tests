@@ -95,3 +95,24 @@ pub fn Sample.fillings(self) -> List<Drawing> {
 
   found
 }
+
+// Makes each swap of two open neighbors on a copy of the board, and looks for a line anywhere.
+pub fn Sample.has_move(self, board: Drawing) -> Bool {
+  for y, row in @rows {
+    for x in 0..row.size {
+      if @is_move(board, y, x, y, x + 1) or @is_move(board, y, x, y + 1, x) { return true }
+    }
+  }
+
+  false
+}
+
+pub fn Sample.is_move(self, board: Drawing, y: Int, x: Int, other_y: Int, other_x: Int) -> Bool {
+  if other_y >= @rows.size or other_x >= @rows[0].size { return false }
+  if @rows[y][x] != '.' or @rows[other_y][other_x] != '.' { return false }
+
+  var after = copy board
+  after[y][x] = board[other_y][other_x]
+  after[other_y][other_x] = board[y][x]
+  has_line(after)
+}

@@ -40,7 +40,7 @@ pub spec fn fills(board: Board, level: Level) -> Bool {
   }
 }
 
-fn Board.tile(self, row: Int, column: Int) -> Tile {
+pub fn Board.tile(self, row: Int, column: Int) -> Tile {
   claim result == tile_at(self, row, column)
 
   tiles = try @rows.get(row)

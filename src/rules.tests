@@ -1,12 +1,4 @@
-import ./model
-
-fn level_of(rows: Str) -> Level { levels.parse("colors RGB\n{rows.replace("/", "\n")}") }
-
-fn board_of(rows: Str) -> Board {
-  Board { rows: model.drawing(rows).map(row => row.map(letter => tile_of(letter))) }
-}
-
-fn tile_of(letter: u8) -> Tile { "RGBY".bytes.find(letter).map(color => levels.Color(color)) }
+import ./boards { board_of, level_of }
 
 fn has_line(rows: Str) -> Bool { board_of(rows).has_line() }
 
