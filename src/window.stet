@@ -65,6 +65,18 @@ pub fn state_count(level: Level, row: Int) -> Size {
   count
 }
 
+// Reads the marks out of a state in which the window holds exactly this row.
+pub fn marks_in(level: Level, row: Int, state: Int) -> List<Mark> {
+  var found = List<Mark>(), rest = state
+  for column in reverse 0..level.width {
+    digits = marks(level, row, column)
+    found.push(digits[rest % digits.size])
+    rest /= digits.size
+  }
+
+  found.reversed()
+}
+
 // Returns a step for each cell of the row.
 pub fn steps(level: Level, row: Int) -> List<Step> {
   var found = List<Step>(), size = state_count(level, row - 1)
