@@ -1,0 +1,50 @@
+// Deals playable boards evenly. Each attempt draws from all of the fillings with equal chances, and
+// a board with no move is thrown away whole. Mending it instead would favor some boards.
+import big
+import random { Rng }
+import ./fillings { Fillings }
+import ./levels { Level }
+import ./moves { Move, is_legal }
+import ./rules { Board, fills, is_quiet }
+
+// A board, and one of the moves that it offers.
+pub data Deal { board: Board, move: Move }
+
+pub spec fn is_playable(level: Level, deal: Deal) -> Bool {
+  fills(deal.board, level) and is_quiet(deal.board) and is_legal(level, deal.board, deal.move)
+}
+
+// Returns none if no attempt gave a playable board, though one may exist. The fillings have to be
+// this level's, and there has to be at least one.
+pub fn deal(level: Level, fillings: Fillings, max_attempts: Size, edit rng: Rng) -> Deal? {
+  claim if result is some(dealt) { is_playable(level, dealt) }
+  claim draw.calls.size <= max_attempts
+  claim if result is none { draw.calls.size == max_attempts }
+
+  for _ in 0..max_attempts {
+    board = draw(level, fillings, edit rng)
+    if moves.find(level, board) is some(move) { return Deal { board, move } }
+  }
+
+  none
+}
+
+// The sweep isn't proved, so each board that comes from it is checked.
+fn draw(level: Level, fillings: Fillings, edit rng: Rng) -> Board {
+  claim fills(result, level) and is_quiet(result)
+
+  board = fillings.at(random_below(fillings.count(), edit rng))
+  if not board.fits(level) or board.has_line() { panic("the sweep numbers only valid fillings") }
+  board
+}
+
+// Draws again if the number is too large, since taking a remainder would favor the small ones.
+fn random_below(limit: big.Nat, edit rng: Rng) -> big.Nat {
+  require not limit.is_zero()
+
+  bits = limit.bit_length()
+  loop {
+    number = big.Nat.from_bytes(rng.bytes(bits.ceil_div(8))).low_bits(bits)
+    if number.compare(limit) < 0 { return number }
+  }
+}
