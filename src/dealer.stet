@@ -16,7 +16,8 @@ pub spec fn is_playable(level: Level, deal: Deal) -> Bool {
 
 // Returns none if no attempt gave a playable board, though one may exist. The fillings have to be
 // this level's, and there has to be at least one.
-pub fn deal(level: Level, fillings: Fillings, max_attempts: Size, edit rng: Rng) -> Deal? {
+pub fn deal(level: Level, fillings: Fillings, max_attempts: Int, edit rng: Rng) -> Deal? {
+  require max_attempts >= 0
   claim if result is some(dealt) { is_playable(level, dealt) }
   claim draw.calls.size <= max_attempts
   claim if result is none { draw.calls.size == max_attempts }

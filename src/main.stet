@@ -1,14 +1,19 @@
 // The command: it reads the arguments and the level, prints, and chooses the exit code.
 import cli
 import io
+import random
 import system
+import ./dealer
+import ./fillings { Fillings }
 import ./levels { Level }
 import ./odds
 import ./plans { Keeping, Plan }
 import ./report
 import ./sweep
 
-// Counts the ways to fill a tile-matching level with no three of one color in a line.
+// Counts and deals the ways to fill a tile-matching level with no three of one color in a line.
+// LEVEL is a file, or - for standard input. It has a line such as "colors RGB", and then the rows,
+// with . for an open cell, # for a hole and a color's letter for a fixed tile.
 data Options {
   memory: Positive = 4000,  // refuse a level that needs more megabytes than this
   command: Command,
@@ -19,14 +24,24 @@ type Positive = Int where it >= 1
 type Command =
   | count(level: cli.FileOrDash)              // print how many fillings have no line
   | odds(level: cli.FileOrDash, OddsOptions)  // print each cell's color odds among those fillings
+  | deal(level: cli.FileOrDash, DealOptions)  // print random fillings that have a legal move
 
 data OddsOptions {
   exact: Bool,  // print numbers of fillings, and not percentages
 }
 
+data DealOptions {
+  boards: Positive = 1,       // how many boards to deal
+  attempts: Positive = 1000,  // how many fillings to try for each board
+  seed: u64?,                 // deal the same boards as another run with this seed
+  show_move: Bool,            // print a legal move below each board
+}
+
+DealOptions is cli.Cli { boards as "-n --boards N" }
 Options is cli.Cli { memory as "--memory MB", command as "COMMAND" }
 
 table Exit    | code: u8 {
+  gave_up     | 1
   bad_input   | 2
   no_filling  | 3
   output_lost | 4
@@ -67,6 +82,12 @@ fn no_filling() -> Failure {
   Failure { exit: :no_filling, message: "every way to fill this level has a ready-made line" }
 }
 
+fn gave_up(dealt: Int, options: DealOptions) -> Failure {
+  message = "no playable board turned up in {options.attempts.with_noun("attempt", "attempts")}, "
+    + "with {dealt} of {options.boards} dealt. More --attempts may still find one"
+  Failure { exit: :gave_up, message }
+}
+
 fn print_count(level: Level, max_megabytes: Int) {
   plan = plan_sweep(level, :latest_row, max_megabytes)
   print("{sweep.count(plan.level)}\n")
@@ -78,10 +99,31 @@ fn print_odds(level: Level, options: OddsOptions, max_megabytes: Int) {
   print(report.odds_text(level, found, options.exact))
 }
 
+fn print_deals(level: Level, options: DealOptions, max_megabytes: Int) {
+  fillings = Fillings(plan_sweep(level, :every_row, max_megabytes))
+  if fillings.count().is_zero() { fail no_filling() }
+
+  var rng = random.new(options.seed else fresh_seed())
+  for dealt in 0..options.boards {
+    deal =
+      dealer.deal(level, fillings, options.attempts, edit rng) else fail gave_up(dealt, options)
+    separator = if dealt == 0 { "" } else { "\n" }
+    print("{separator}{report.deal_text(level, deal, options.show_move)}")
+  }
+}
+
+// Tells the user the seed, so that they can repeat the deal.
+fn fresh_seed() -> u64 {
+  seed = Random.bytes(8).load_le64(0)
+  io.print_error("quiet-boards: dealing with --seed {seed}")
+  seed
+}
+
 fn run(options: Options) {
   match options.command {
     :count(file) => print_count(read_level(file), options.memory)
     :odds(file, odds_options) => print_odds(read_level(file), odds_options, options.memory)
+    :deal(file, deal_options) => print_deals(read_level(file), deal_options, options.memory)
   }
 }
 

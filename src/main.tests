@@ -1,7 +1,12 @@
 // These tests run the real main on a simulated machine.
 import server/scenarios { CommandResult, run_command, start_command }
+import ./model { Sample, Sketch }
 
-const files = [("strip", "colors RGB\n...\n"), ("ragged", "colors RGB\n...\n..\n")]
+const files = [
+  ("strip", "colors RGB\n...\n"),
+  ("garden", "colors RGBY\n#....#\n..R...\n...#..\n.Y....\n"),
+  ("ragged", "colors RGB\n...\n..\n"),
+]
 
 fn with_tool(scene: fn()) {
   scenarios.run(main, autostart: false, files: files.map(x => (x.0, x.1.bytes)), scene)
@@ -43,11 +48,80 @@ test "prints the odds of each color in each cell" with scenarios {
   })
 }
 
-test "a level that can't avoid a line has a count of 0, and no odds" with scenarios {
+// Checks a printed board and its move against the model.
+fn expect_playable(sample: Sample, fillings: [model.Drawing], printed: Str) {
+  lines = printed.lines()
+  board = lines[..lines.size - 1].map(line => copy line.bytes)
+  expect fillings.has(board)
+
+  ["swap", "row", row, "column", column, direction] =
+    lines[lines.size - 1].words().list() else panic("a move follows the board")
+  y = (row.trim_suffix(",").to_int() else panic("a row number")) - 1
+  x = (column.to_int() else panic("a column number")) - 1
+  expect direction is "right" | "down"
+  expect sample.is_move(board, y, x, y + Int(direction == "down"), x + Int(direction == "right"))
+}
+
+fn expect_model_deals(sample: Sample) {
+  fillings = sample.fillings()
+  dealt = run_command("deal - -n 3 --seed 7 --show-move", input: sample.text())
+  if fillings.is_empty() {
+    expect (dealt.exit_code, dealt.stdout) == (3, "")
+  } else if not fillings.any(board => sample.has_move(board)) {
+    expect (dealt.exit_code, dealt.stdout) == (1, "")
+  } else {
+    expect (dealt.exit_code, dealt.stderr) == (0, "")
+    printed = dealt.stdout.split_text("\n\n")
+    expect printed.size == 3
+    for board in printed { expect_playable(sample, fillings, board) }
+  }
+}
+
+test "prints playable boards for a generated level, if it has any" (sketch: Sketch) with scenarios {
+  with_tool(() => expect_model_deals(sketch.sample()))
+}
+
+test "prints playable boards for the chosen levels that have any" with scenarios {
+  with_tool(() => for sample in model.chosen_samples() { expect_model_deals(sample) })
+}
+
+test "a seed repeats a deal, and a run without one says which it took" with scenarios {
+  with_tool(() => {
+    first = run_command("deal garden -n 2")
+    seed = first.stderr.trim().trim_prefix("quiet-boards: dealing with --seed ")
+    expect run_command("deal garden -n 2 --seed {seed}") == CommandResult { stdout: first.stdout }
+    expect run_command("deal garden -n 2").stdout != first.stdout
+  })
+}
+
+test "when the attempts run out, it doesn't say that no playable board exists" with scenarios {
+  with_tool(() => {
+    expect run_command("deal strip --seed 1") == refusal(
+      1,
+      "no playable board turned up in 1,000 attempts, with 0 of 1 dealt. More --attempts may still find one",
+    )
+
+    // Few of this level's fillings have a move. The boards that were dealt before giving up are
+    // kept.
+    unlucky = run_command("deal - -n 50 --attempts 10 --seed 1", input: "colors RGB\n....")
+    expect unlucky.exit_code == 1
+    dealt = unlucky.stdout.split_text("\n\n").size
+    expect unlucky.stderr.contains("in 10 attempts, with {dealt} of 50 dealt")
+  })
+}
+
+test "refuses numbers that make no sense" with scenarios {
+  with_tool(() => {
+    refused = run_command("deal garden {each("-n 0", "--attempts 0", "--seed -1", "--memory 0")}")
+    expect (refused.exit_code, refused.stdout) == (2, "")
+  })
+}
+
+test "a level that can't avoid a line has a count of 0, no odds and no deal" with scenarios {
   level = "colors RGB\nRR.GG\n##B##\n##B##\n"
   with_tool(() => {
     expect run_command("count -", input: level) == CommandResult { stdout: "0\n" }
-    expect run_command("odds -", input: level)
+    expect run_command(each("odds -", "deal -"), input: level)
       == refusal(3, "every way to fill this level has a ready-made line")
   })
 }

@@ -1,7 +1,31 @@
 // The text that the command prints.
 import big
+import ./dealer { Deal, is_playable }
 import ./levels { Level }
+import ./moves { Move }
 import ./odds { Odds }
+
+// Draws a dealt board as its level is drawn, with a color's letter in each open cell.
+pub fn deal_text(level: Level, deal: Deal, shows_move: Bool) -> Text {
+  proved require is_playable(level, deal)
+
+  var text = ""
+  for tiles in deal.board.rows {
+    for tile in tiles {
+      text.push_char(if tile is some(color) { Char(level.palette[color]) } else { '#' })
+    }
+
+    text.push('\n')
+  }
+
+  if shows_move { text.add("{move_text(deal.move)}\n") }
+  text
+}
+
+// People count rows and columns from 1.
+fn move_text(move: Move) -> Text {
+  "swap row {move.row + 1}, column {move.column + 1} {move.direction.name}"
+}
 
 // Shows the count, and then a grid for each color with its share of the fillings in each cell.
 pub fn odds_text(level: Level, found: Odds, is_exact: Bool) -> Text {
