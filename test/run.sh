@@ -23,6 +23,14 @@ printf '24\n' > expected
 expect_exit 0 "$PROGRAM" count in
 diff expected out
 
+expect_exit 1 "$PROGRAM" deal in
+expect_text err 'no playable board turned up in 1,000 attempts'
+
+if [ -w /dev/full ]; then
+  expect_exit 4 sh -c '"$PROGRAM" count in > /dev/full'
+  expect_text err 'the output is incomplete'
+fi
+
 expect_exit 2 "$PROGRAM" count missing
 expect_text err 'no such file or folder'
 
