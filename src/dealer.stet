@@ -22,6 +22,13 @@ pub fn deal(level: Level, fillings: Fillings, max_attempts: Int, edit rng: Rng) 
   claim draw.calls.size <= max_attempts
   claim if result is none { draw.calls.size == max_attempts }
 
+  // It never gives up after drawing a board that it could have dealt.
+  claim if result is none {
+    every draw(_, _, _) returned board {
+      every move: Move { not is_legal(level, board, move) }
+    }
+  }
+
   for _ in 0..max_attempts {
     board = draw(level, fillings, edit rng)
     if moves.find(level, board) is some(move) { return Deal { board, move } }
