@@ -13,6 +13,11 @@ pub data Move { row: Size, column: Size, direction: Direction }
 pub fn Move.other_row(self) -> Int { @row + @direction.rows }
 pub fn Move.other_column(self) -> Int { @column + @direction.columns }
 
+// The two cells share a side.
+claim every move: Move {
+  (move.other_row() - move.row).abs() + (move.other_column() - move.column).abs() == 1
+}
+
 spec fn with_tile(board: Board, row: Int, column: Int, tile: Tile) -> Board {
   if 0 <= row < board.rows.size and 0 <= column < board.rows[row].size {
     Board { rows: board.rows.with_item_at(row, board.rows[row].with_item_at(column, tile)) }
