@@ -19,3 +19,16 @@
 4. The count and the odds are exact, however large the numbers get.
 5. Every playable board is as likely to be dealt as any other.
 6. When the attempts run out I'm told so, and I'm not told that no playable board exists.
+
+## Other rules
+- A line runs along a row or a column. Diagonals don't count, and no tile swaps across a hole.
+- Blank lines in a level are skipped, and so are spaces around a line. Every row has the same
+  length. Colors are ASCII, and upper and lower case are different colors.
+- Fixed tiles that already make a line aren't a format error. That level has a count of 0.
+- Percentages are rounded to a tenth, with ties to even. `0` and `100` mean impossible and certain,
+  and what would only round to those is shown as `<0.1` or `>99.9`.
+- Boards are dealt independently, so one run can deal the same board twice.
+- If the attempts run out partway through a run, the boards that were already dealt stay printed.
+- `--show-move` gives the first legal move in reading order, and counts rows and columns from 1.
+- `--memory` covers the sweep's tables, and not the level itself or the report. A level that needs
+  2^32 states or more in both directions is refused whatever it says.

@@ -1,3 +1,86 @@
 # Quiet Starting Boards
 
-Counts the ways to fill a tile-matching level with no ready-made line, and deals them evenly.
+A tile-matching level has to open with no three of one color in a line. Given a narrow level with
+holes and fixed tiles, this command counts the ways to fill it so, reports each cell's color odds,
+and deals boards evenly from those that also offer a move.
+
+## Running it
+
+`stet build -o tmp/quiet-boards` builds it. A level names three or four colors, each a letter or a
+digit, and then has its rows. A `.` is an open cell, a `#` is a hole, and a color is a fixed tile.
+This is levels/garden.txt:
+
+    colors RGBY
+    #....#
+    ..R...
+    ...#..
+    .Y....
+
+Name a level's file, or `-` for standard input.
+
+    $ tmp/quiet-boards count levels/garden.txt
+    90180136522
+
+    $ tmp/quiet-boards odds levels/garden.txt | head -n 7
+    Fillings with no line: 90180136522
+
+    Percent with R:
+       #  25.3  21.2  25.5  25.4     #
+    20.5  17.4   100  17.4  22.0  26.4
+    25.8  27.7  15.2     #  25.4  24.9
+    26.7     0  23.6  26.3  24.9  24.9
+
+    $ tmp/quiet-boards deal levels/garden.txt --seed 1 --show-move
+    #YYGG#
+    GBRYGG
+    RRG#BG
+    GYGBBR
+    swap row 1, column 4 down
+
+| Option | Of | What it does |
+|-|-|-|
+| `--exact` | odds | Prints numbers of fillings, and not percentages |
+| `-n`, `--boards N` | deal | Deals N boards, with a blank line between them |
+| `--attempts N` | deal | Tries up to N fillings for each board (1,000 by default) |
+| `--seed N` | deal | Repeats a deal. Without it, the seed is printed on standard error |
+| `--show-move` | deal | Prints a legal move below each board |
+| `--memory MB` | all | Refuses a level whose sweep would need more (4,000 by default) |
+
+It exits with 1 if the attempts ran out, though a playable board may exist. It exits with 2 for a
+bad option, or a level that's unreadable or too large, with 3 if every filling has a line (`count`
+just prints 0), and with 4 if output was lost.
+
+## How wide a level can be
+
+The sweep remembers one cell of each column, and goes down or across, whichever is cheaper. Each
+extra open column costs about six times as much in three colors, and eight times in four. Holes and
+fixed tiles make it cheaper. These are for levels with every cell open:
+
+| Level | `count`, or `deal` of 100 | `odds` | Peak memory |
+|-|-|-|-|
+| 6 by 8, four colors | 0.1 s | 0.1 s | 26 MB |
+| 7 by 7, four colors | 0.5 s | 1.2 s | 160 MB |
+| 9 by 9, three colors | 4 s | 8 s | 1 GB |
+| 8 by 8, four colors | 6 s | 13 s | 1.5 GB |
+
+## How sure it is
+
+**Checked on every deal,** by checks that are proved right: the board has no ready-made line, it has
+the level's holes and fixed tiles, and every other cell has one of the level's colors. That the
+sweep only offers such boards is tested. If one failed the check, the program would stop with a
+panic and not print it.
+
+**Proved:**
+- Every dealt board has a swap of two neighbors, neither of them fixed, that makes a line.
+- The search for a move never misses one.
+- The dealer stays within the attempt limit. It gives up only after that many boards, none of which
+  had a move.
+
+**Only tested:**
+- The count and the odds, against a brute-force model on small levels, and by cross-checks on large
+  ones.
+- That dealing is even. On small levels each filling has exactly one number, and the dealt boards
+  pass a chi-squared test. The numbers come from a pseudorandom generator with a 64-bit seed.
+- Reading the level, all that's printed, the exit codes and the refusal of large levels.
+
+The memory estimate was only compared with real runs by hand.

@@ -1,0 +1,5 @@
+colors RGBY
+#....#
+..R...
+...#..
+.Y....
