@@ -30,5 +30,6 @@
 - Boards are dealt independently, so one run can deal the same board twice.
 - If the attempts run out partway through a run, the boards that were already dealt stay printed.
 - `--show-move` gives the first legal move in reading order, and counts rows and columns from 1.
-- `--memory` covers the sweep's tables, and not the level itself or the report. A level that needs
-  2^32 states or more in both directions is refused whatever it says.
+- `--memory` covers the sweep's tables and the tallies of the odds, and not the program itself, the
+  level or the text that's printed. A level that needs 2^32 states or more in both directions is
+  refused whatever it says.

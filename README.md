@@ -82,5 +82,4 @@ panic and not print it.
 - That dealing is even. On small levels each filling has exactly one number, and the dealt boards
   pass a chi-squared test. The numbers come from a pseudorandom generator with a 64-bit seed.
 - Reading the level, all that's printed, the exit codes and the refusal of large levels.
-
-The memory estimate was only compared with real runs by hand.
+- That the memory estimate covers the real peak, which test/memory.sh measures on six levels.

@@ -94,7 +94,7 @@ fn print_count(level: Level, max_megabytes: Int) {
 }
 
 fn print_odds(level: Level, options: OddsOptions, max_megabytes: Int) {
-  found = odds.of(plan_sweep(level, :every_row, max_megabytes))
+  found = odds.of(plan_sweep(level, :every_row_and_tally, max_megabytes))
   if found.fillings.is_zero() { fail no_filling() }
   print(report.odds_text(level, found, options.exact))
 }

@@ -7,8 +7,8 @@ import ./window
 // columns.
 pub data Plan { level: Level, is_transposed: Bool }
 
-// Whether a sweep drops each row's counts as it goes, or keeps them all.
-pub type Keeping = latest_row | every_row
+// Whether a sweep drops each row's counts as it goes, keeps them all, or also tallies each cell.
+pub type Keeping = latest_row | every_row | every_row_and_tally
 
 pub type TooLarge = too_wide | needs_megabytes(i128)
 
@@ -16,6 +16,7 @@ pub type TooLarge = too_wide | needs_megabytes(i128)
 const max_states = (1 << counts.digit_bits) - 1
 
 const megabyte = 1_000_000
+const list_overhead = 64
 
 // Sweeps down the level or across it, whichever takes less memory.
 pub fn choose(level: Level, keeping: Keeping, max_megabytes: Int) -> Plan {
@@ -49,19 +50,30 @@ fn bytes_needed(level: Level, keeping: Keeping) -> i128? {
     kept += table_bytes(level, states, open_cells)
   }
 
-  // A row is swept from one table to another, by way of two lists of 8-byte words.
-  working = 2 * table_bytes(level, most_states, all_open_cells) + 2 * 8 * i128(most_states)
+  // A row is swept from one table to another, by way of a list of 4-byte carries and two lists of
+  // 8-byte words. One that outgrows its room can leave a third behind.
+  working = 2 * table_bytes(level, most_states, all_open_cells) + (4 + 3 * 8) * i128(most_states)
   match keeping {
     :latest_row => working
     :every_row => working + kept
+    :every_row_and_tally => working + kept + tally_bytes(level, most_states, all_open_cells)
   }
 }
 
 // The size of a table whose counts are of ways to fill this many open cells.
 fn table_bytes(level: Level, states: Int, open_cells: Int) -> i128 {
+  digits_needed(level, open_cells) * (4 * states + list_overhead)
+}
+
+// The size of a count for each color of each cell, and of a 16-byte product for each state. The
+// allocator may not put those products in the room that the sweep's lists have left.
+fn tally_bytes(level: Level, states: Int, open_cells: Int) -> i128 {
+  tallies = i128(level.height()) * level.width * level.palette.size
+  tallies * (4 * digits_needed(level, open_cells) + list_overhead) + 16 * states
+}
+
+fn digits_needed(level: Level, open_cells: Int) -> i128 {
   // A choice among three colors takes under 1.6 bits.
   bits = if level.palette.size == 3 { (open_cells * 8).ceil_div(5) } else { open_cells * 2 }
-  planes = bits / counts.digit_bits + 1
-  list_overhead = 64
-  i128(planes) * (4 * states + list_overhead)
+  bits / counts.digit_bits + 1
 }
