@@ -1,5 +1,6 @@
 import ./boards { level_of }
 import ./model { Sample, Sketch }
+import ./odds
 import ./plans
 
 fn fillings_of(level: Level) -> Fillings {
@@ -23,7 +24,9 @@ test "deals only boards that the model finds playable" (sketch: Sketch, seed: In
 
 test "deals every playable board about as often as any other" {
   // Choosing each tile evenly in turn would favor the boards with pairs, which limit later choices.
-  sample = Sample { colors: "RGB", rows: model.drawing(each(".....", "R../.#./..G")) }
+  (colors, rows) =
+    each(("RGB", "....."), ("RGB", "R../.#./..G"), ("RGBY", "....."), ("RGBY", "Y../.#Y/..G"))
+  sample = Sample { colors, rows: model.drawing(rows) }
   level = levels.parse(sample.text())
   fillings = fillings_of(level)
   playable = playable_boards(sample)
@@ -58,4 +61,66 @@ test "a large random number falls evenly in each third of its range" {
   }
 
   expect seen.all(times => 900 < times < 1100)
+}
+
+test "a random number reaches every value below a limit at the edge of a byte" {
+  limit = each(1, 2, 255, 256, 257)
+  var rng = random.new(1), seen = Set<big.Nat>()
+  for _ in 0..20 * limit {
+    seen.add(random_below(big.Nat.from_u64(u64(limit)), edit rng))
+  }
+
+  expect seen == Set.of(List.filled_by(limit, number => big.Nat.from_u64(u64(number))))
+}
+
+// Five standard deviations are passed by chance less than once in a million tries.
+fn is_likely(times: Int, tries: Int, chance: F64) -> Bool {
+  mean = F64(tries) * chance
+  (F64(times) - mean).abs() <= 5.0 * (mean * (1.0 - chance)).sqrt()
+}
+
+test "each bit of a large random number is a fair coin, and no two go together" {
+  bits = each(64, 65, 135)
+  tries = 1000
+
+  // Each bit's history is kept as a number, with a bit for each try.
+  var rng = random.new(1), histories = List.filled(bits, big.Integer.from_int(0))
+  for _ in 0..tries {
+    number = random_below(big.Nat.from_u64(3).shl(bits), edit rng)
+    for bit in 0..bits {
+      histories[bit] = histories[bit].shl(1).add_int(Int(number.has_bit(bit)))
+    }
+  }
+
+  for bit, history in histories {
+    expect is_likely(history.magnitude.count_ones(), tries, 0.5)
+    for lower in histories[..bit] {
+      expect is_likely(history.bit_xor(lower).magnitude.count_ones(), tries, 0.5)
+    }
+  }
+}
+
+test "with a count of many digits, each cell's colors are dealt as often as its odds say" {
+  // So few of this level's fillings have no move that discarding them doesn't shift the odds.
+  tall = levels.parse("colors RGBY\n" + "...\nR..\nR#.\n..Y\n.G.\n".repeat(4))
+  level = if each(false, true) { tall.transposed() } else { tall }
+  plan = plans.choose(level, :every_row_and_tally, 100)
+  expected = odds.of(plan)
+  expect expected.fillings.bit_length() > 64
+
+  fillings = Fillings(plan)
+  var rng = random.new(1), dealt = List<Board>()
+  for _ in 0..2000 {
+    dealt.push(deal(level, fillings, 10, edit rng)?.board else panic("nearly all are playable"))
+  }
+
+  for row, tallies in expected.rows {
+    for column, tally in tallies {
+      for color, count in tally {
+        times = dealt.count(board => board.rows[row][column] == levels.Color(color))
+        chance = count.to_integer().divide_to_float(expected.fillings.to_integer())
+        expect is_likely(times, dealt.size, chance else panic("there are fillings"))
+      }
+    }
+  }
 }

@@ -1,3 +1,4 @@
+import random
 import ./boards
 import ./model { Sample, Sketch }
 
@@ -27,4 +28,39 @@ test "with a count of many digits, the first and last numbers give the extreme f
   last = fillings.count().checked_sub(big.Nat.from_u64(1)) else panic("there are fillings")
   expect fillings.at(big.Nat.zero()) == boards.board_of("R/R/G/".repeat(99) + "R/R/G")
   expect fillings.at(last) == boards.board_of("B/B/G/".repeat(99) + "B/B/G")
+}
+
+// Counts the fillings that come before this one in reading order. Each of them agrees with it up to
+// some cell, and has an earlier color there.
+fn count_before(board: Board, level: Level) -> big.Nat {
+  var earlier = big.Nat.zero(), settled = copy level
+  for row, tiles in board.rows {
+    for column, tile in tiles {
+      if level.cell(row, column) is not :open { continue }
+      color = tile else panic("an open cell has a tile")
+      for other in 0..=color {
+        settled.rows[row][column] = :fixed(other)
+        if other < color { earlier = earlier.add(sweep.count(settled)) }
+      }
+    }
+  }
+
+  earlier
+}
+
+test "with a count of many digits, a filling's number is how many come before it" (seed: Int) {
+  level = levels.parse("colors {each("RGB", "RGBY")}\n" + "..#\nR..\n.#.\n..G\n...\n".repeat(5))
+  fillings = Fillings(Plan { level, is_transposed: false })
+  expect fillings.count().bit_length() > 65
+
+  var rng = random.new(seed)
+  drawn = big.Nat.from_bytes(rng.bytes(32)).div_rem(fillings.count()) else panic("it has fillings")
+  expect count_before(fillings.at(drawn.remainder), level) == drawn.remainder
+}
+
+test "the numbers on each side of a digit's edge give neighboring fillings" {
+  level = levels.parse("colors RGBY\n" + "..#\nR..\n.#.\n..G\n...\n".repeat(5))
+  fillings = Fillings(Plan { level, is_transposed: false })
+  number = big.Integer.from_int(1).shl(each(32, 64, 96)).add_int(each(-1, 0)).magnitude
+  expect count_before(fillings.at(number), level) == number
 }
