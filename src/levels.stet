@@ -8,11 +8,20 @@ pub type Cell = hole | open | fixed(Color)
 // What a filled board has in a cell. It's none in a hole.
 pub type Tile = Color?
 
-// The letter of each color.
-pub type Palette = List<u8> where 3 <= it.size <= 4
+// The letter of each color. No two look the same, and none looks like a hole or a line's end.
+pub type Palette = List<u8>
+  where 3 <= it.size <= 4 and every color, letter in it {
+    (letter.is_letter() or letter.is_digit())
+      and every earlier in 0..color { it[earlier] != letter }
+  }
 
 pub data Level { palette: Palette, width: Size, rows: List<List<Cell>> }
-  where width > 0 and rows.size > 0 and rows.all(row => row.size == width)
+  where width > 0 and rows.size > 0 and rows.all(row => row.size == width),
+    every row in rows {
+      every cell in row {
+        if cell is :fixed(color) { color < palette.size }
+      }
+    }
 
 pub fn Level.height(self) -> Size { @rows.size }
 
@@ -78,13 +87,7 @@ pub fn parse(text: Str) -> Level {
 
 fn parse_palette(line: Str) -> Palette {
   ["colors", word] = line.words().list() else fail Problem.no_palette
-  letters = copy word.bytes
-  if letters.any(letter => not (letter.is_letter() or letter.is_digit())) {
-    fail Problem.bad_palette
-  }
-
-  if Set.of(letters).size != letters.size { fail Problem.bad_palette }
-  Palette.of(letters) else fail Problem.bad_palette
+  Palette.of(copy word.bytes) else fail Problem.bad_palette
 }
 
 fn parse_row(line: Str, palette: Palette) -> List<Cell> {

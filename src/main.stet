@@ -11,6 +11,8 @@ import ./plans { Keeping, Plan }
 import ./report
 import ./sweep
 
+claim never uses Stdout except [print, cli.read, cli.report]
+
 // Counts and deals the ways to fill a tile-matching level with no three of one color in a line.
 // LEVEL is a file, or - for standard input. It has a line such as "colors RGB", and then the rows,
 // with . for an open cell, # for a hole and a color's letter for a fixed tile.
@@ -73,6 +75,8 @@ fn plan_sweep(level: Level, keeping: Keeping, max_megabytes: Int) -> Plan {
 }
 
 fn print(text: Str) {
+  claim if succeeds { io.printed() == text.bytes }
+
   io.with_stdout(add => add(text)) catch e {
     fail Failure { exit: :output_lost, message: "the output is incomplete: {e.text()}" }
   }
@@ -100,11 +104,26 @@ fn print_odds(level: Level, options: OddsOptions, max_megabytes: Int) {
 }
 
 fn print_deals(level: Level, options: DealOptions, max_megabytes: Int) {
+  // It prints each board that it deals, once, and nothing else.
+  claim before print(text) {
+    dealer.deal.calls.size == print.calls.size + 1
+      and last dealer.deal returned some(deal)
+      and dealer.is_playable(level, deal)
+      and text
+        == (if print.calls.size == 0 { "" } else { "\n" })
+          + report.shown(level, deal, options.show_move)
+  }
+
+  claim before dealer.deal(_, _, attempts, _) { attempts == options.attempts }
+  claim if succeeds { print.calls.size == options.boards and print never failed }
+
   fillings = Fillings(plan_sweep(level, :every_row, max_megabytes))
   if fillings.count().is_zero() { fail no_filling() }
 
   var rng = random.new(options.seed else fresh_seed())
   for dealt in 0..options.boards {
+    invariant print.calls.size == dealt and dealer.deal.calls.size == dealt
+
     deal =
       dealer.deal(level, fillings, options.attempts, edit rng) else fail gave_up(dealt, options)
     separator = if dealt == 0 { "" } else { "\n" }

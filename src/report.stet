@@ -1,17 +1,82 @@
 // The text that the command prints.
 import big
 import ./dealer { Deal, is_playable }
-import ./levels { Level }
+import ./levels { Level, Tile }
 import ./moves { Move }
 import ./odds { Odds }
+import ./rules { Board, fills }
+
+// A board that fills its level never needs the question mark.
+spec fn symbol(level: Level, tile: Tile) -> u8 {
+  if tile is some(color) { level.palette.get(color) else '?' } else { '#' }
+}
+
+spec fn drawing(level: Level, rows: [List<Tile>]) -> [u8] {
+  rows.flat_map(tiles => tiles.map(tile => symbol(level, tile)) + "\n")
+}
+
+// The direction comes from where the other cell is, and not from what the code calls it.
+spec fn wording(move: Move) -> [u8] {
+  direction = if move.other_row() > move.row { " down" } else { " right" }
+  "swap row "
+    + signed_decimal(move.row + 1)
+    + ", column "
+    + signed_decimal(move.column + 1)
+    + direction
+}
+
+pub spec fn shown(level: Level, deal: Deal, shows_move: Bool) -> [u8] {
+  drawing(level, deal.board.rows) + if shows_move { wording(deal.move) + "\n" } else { "" }
+}
+
+// Nobody can take one board for another.
+pub proof fn drawings_differ(level: Level, first: Board, second: Board) {
+  require fills(first, level), fills(second, level), first != second
+  claim drawing(level, first.rows) != drawing(level, second.rows)
+
+  rows_are_told_apart(level, first.rows, second.rows)
+}
+
+spec fn is_drawable(level: Level, rows: [List<Tile>]) -> Bool {
+  every tiles in rows {
+    tiles.size == level.width and every tile in tiles {
+      if tile is some(color) { color < level.palette.size }
+    }
+  }
+}
+
+proof fn rows_are_told_apart(level: Level, first: [List<Tile>], second: [List<Tile>]) {
+  require is_drawable(level, first), is_drawable(level, second), first.size == second.size
+  claim if drawing(level, first) == drawing(level, second) { first == second }
+
+  if first.size > 0 and drawing(level, first) == drawing(level, second) {
+    prove drawing(level, first)
+      == first[0].map(tile => symbol(level, tile)) + "\n" + drawing(level, first[1..])
+    prove drawing(level, second)
+      == second[0].map(tile => symbol(level, tile)) + "\n" + drawing(level, second[1..])
+    prove drawing(level, first)[level.width + 1..] == drawing(level, first[1..])
+    prove drawing(level, second)[level.width + 1..] == drawing(level, second[1..])
+    rows_are_told_apart(level, first[1..], second[1..])
+    prove every column in 0..level.width { first[0][column] == second[0][column] } by {
+      prove drawing(level, first)[column] == symbol(level, first[0][column])
+      prove drawing(level, second)[column] == symbol(level, second[0][column])
+    }
+  }
+}
 
 // Draws a dealt board as its level is drawn, with a color's letter in each open cell.
 pub fn deal_text(level: Level, deal: Deal, shows_move: Bool) -> Text {
   proved require is_playable(level, deal)
+  claim result == shown(level, deal, shows_move)
 
   var text = ""
-  for tiles in deal.board.rows {
-    for tile in tiles {
+  for row, tiles in deal.board.rows {
+    invariant text == drawing(level, deal.board.rows[..row])
+
+    for column, tile in tiles {
+      invariant text
+        == drawing(level, deal.board.rows[..row]) + tiles[..column].map(done => symbol(level, done))
+
       text.push_char(if tile is some(color) { Char(level.palette[color]) } else { '#' })
     }
 
@@ -24,6 +89,8 @@ pub fn deal_text(level: Level, deal: Deal, shows_move: Bool) -> Text {
 
 // People count rows and columns from 1.
 fn move_text(move: Move) -> Text {
+  claim result == wording(move)
+
   "swap row {move.row + 1}, column {move.column + 1} {move.direction.name}"
 }
 
