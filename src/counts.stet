@@ -2,41 +2,140 @@
 // stored as planes of 32-bit digits and not as separate big numbers.
 import big
 
+part proofs/counts
+
 pub const digit_bits = 32
+
+// Treats everything beyond a list's ends as 0.
+pub spec fn word_at(words: [u64], at: Int) -> Int {
+  if 0 <= at < words.size { words[at] } else { 0 }
+}
+
+spec fn digit_at(planes: [List<u32>], place: Int, state: Int) -> Int {
+  if 0 <= place < planes.size and 0 <= state < planes[place].size {
+    planes[place][state]
+  } else {
+    0
+  }
+}
+
+// The number that a state's lowest digits make.
+spec fn low_value(planes: [List<u32>], places: Int, state: Int) -> Int {
+  if places <= 0 { return 0 }
+  low_value(planes, places - 1, state)
+    + big.place_value(places - 1) * digit_at(planes, places - 1, state)
+}
 
 // Plane k holds digit k of every count, starting with the lowest.
 pub type Counts { pub readonly size: Size, planes: List<List<u32>> }
+  claim every plane in @planes { plane.size == @size }
 
-pub fn Counts.ones(size: Size) -> Counts { Counts { size, planes: [List.filled(size, u32(1))] } }
+pub fn Counts.places(self) -> Size { @planes.size }
+
+// A state's count, with all but its lowest digits dropped.
+pub spec fn Counts.low_part(self, places: Int, state: Int) -> Int {
+  low_value(@planes, places, state)
+}
+
+pub spec fn Counts.value(self, state: Int) -> Int { @low_part(@planes.size, state) }
+
+pub fn Counts.ones(size: Size) -> Counts {
+  claim result.size == size and every state in 0..size { result.value(state) == 1 }
+
+  Counts { size, planes: [List.filled(size, u32(1))] }
+}
 
 pub fn Counts.get(self, state: Int) -> big.Nat {
-  var limbs = List.filled(@planes.size.ceil_div(2), u64(0))
-  for k, plane in @planes { limbs[k / 2] |= u64(plane[state]) << (k % 2 * digit_bits) }
+  require 0 <= state < @size
+  claim result.value() == @value(state)
+
+  limbs = List.filled_by(@planes.size.ceil_div(2), at => {
+    high = if 2 * at + 1 < @planes.size { @planes[2 * at + 1][state] } else { 0 }
+    u64(@planes[2 * at][state]) + (u64(high) << digit_bits)
+  })
+
+  proof limbs_are_pairs_of_digits(limbs, @planes, state)
   big.Nat.from_limbs(limbs)
 }
 
-// Returns a table of `size` counts, each of which is a sum of fewer than 2^32 of these. `add_up`
-// replaces a list of numbers with those sums. It's given one plane at a time, so that it works on
-// machine words and never has to carry.
-pub fn Counts.summed(self, size: Size, add_up: fn(edit List<u64>)) -> Counts {
-  var planes = List<List<u32>>(), carries = List.filled(size, u32(0)), values = List<u64>()
-  for plane in @planes {
-    values.clear()
-    for digit in plane { values.push(digit) }
-    add_up(edit values)
+// Replaces the words with one digit of each count, widened so that they can be added with no carry.
+pub fn Counts.load_digits(self, place: Size, edit words: List<u64>) {
+  claim words.size == @size
+  claim @has_digits(place, words)
 
-    var digits = List.filled(size, u32(0))
-    for state in 0..size {
-      sum = values[state] + carries[state]
-      digits[state] = u32.wrap(sum)
-      carries[state] = u32(sum >> digit_bits)
-    }
+  words.clear()
+  for digit in @planes[place] { words.push(digit) }
+}
 
-    planes.push(digits)
+pub spec fn Counts.has_digits(self, place: Int, words: [u64]) -> Bool {
+  words.size == @size
+    and every state in 0..@size { words[state] == digit_at(@planes, place, state) }
+}
+
+// A table that's being added up a digit at a time, from the lowest.
+pub type Totals { pub readonly size: Size, planes: List<List<u32>>, carries: List<u32> }
+  claim @carries.size == @size and every plane in @planes { plane.size == @size }
+
+pub spec fn Totals.places(self) -> Int { @planes.size }
+
+pub spec fn Totals.value(self, state: Int) -> Int {
+  low_value(@planes, @planes.size, state)
+    + big.place_value(@planes.size)
+      * (if 0 <= state < @carries.size { Int(@carries[state]) } else { 0 })
+}
+
+pub fn Totals.new(size: Size) -> Totals {
+  claim result.size == size and result.places() == 0
+  claim every state in 0..size { result.value(state) == 0 }
+
+  Totals { size, planes: [], carries: List.filled(size, u32(0)) }
+}
+
+// Adds these at the next place. Each has to be a sum of fewer than 2^32 digits.
+pub fn Totals.add_place(edit self, sums: [u64]) {
+  require sums.size == @size
+  claim @size == old @size and @places() == (old self).places() + 1
+  claim every state in 0..@size {
+    @value(state) == (old self).value(state) + big.place_value((old self).places()) * sums[state]
   }
 
-  if carries.any(carry => carry != 0) { planes.push(carries) }
-  Counts { size, planes }
+  var digits = List.filled(@size, u32(0))
+  for state in 0..@size {
+    invariant every done in 0..state {
+      digits[done] + 0x1_0000_0000 * @carries[done] == sums[done] + (old @carries)[done]
+    }
+
+    invariant every left in state..@size { @carries[left] == (old @carries)[left] }
+
+    sum = sums[state] + @carries[state]
+    digits[state] = u32.wrap(sum)
+    @carries[state] = u32(sum >> digit_bits)
+  }
+
+  @planes.push(digits)
+  spec place = (old @planes).size
+  prove every state in 0..@size {
+    @value(state) == (old self).value(state) + big.place_value(place) * sums[state]
+  } by {
+    low_digits_stay(old @planes, @planes, place, state)
+    carried(place, @planes[place][state], @carries[state], sums[state], (old @carries)[state])
+  }
+}
+
+pub fn Totals.into_counts(take self) -> Counts {
+  claim result.size == old @size
+  claim every state in 0..result.size { result.value(state) == (old self).value(state) }
+
+  spec totals = self
+  var planes = take @planes
+  if @carries.any(carry => carry != 0) { planes.push(take @carries) }
+  prove every state in 0..totals.size {
+    low_value(planes, planes.size, state) == totals.value(state)
+  } by {
+    low_digits_stay(totals.planes, planes, totals.planes.size, state)
+  }
+
+  Counts { size: @size, planes }
 }
 
 // How many places a long multiplication of these counts by the other table's has.

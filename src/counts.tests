@@ -2,9 +2,14 @@
 fn powers(factors: [u32], exponent: u8) -> Counts {
   var table = Counts.ones(factors.size)
   for _ in 0..exponent {
-    table = table.summed(factors.size, (edit values) => {
-      for state, factor in factors { values[state] *= factor }
-    })
+    var totals = Totals(factors.size), words = List<u64>()
+    for place in 0..table.places() {
+      table.load_digits(place, edit words)
+      for state, factor in factors { words[state] *= factor }
+      totals.add_place(words)
+    }
+
+    table = totals.into_counts()
   }
 
   table
