@@ -1,4 +1,5 @@
 // A level as its designer drew it, and the text format that it's read from.
+import ./states
 
 // A position in the level's palette.
 pub type Color = u8 where it < 4
@@ -32,6 +33,8 @@ pub fn Level.cell(self, row: Int, column: Int) -> Cell {
 
 // Lists what a filled board could have here, if lines didn't matter.
 pub fn Level.choices(self, row: Int, column: Int) -> List<Tile> {
+  claim result == states.choices_of(self, row, column)
+
   match @cell(row, column) {
     :hole => [none]
     :open => List.filled_by(@palette.size, color => some(Color(color)))

@@ -5,14 +5,22 @@
 // is a position in that cell's list of marks, so holes and fixed tiles make for fewer states.
 import ./levels { Level, Tile }
 import ./rules { is_line }
+import ./states {
+  choices_of, digits_below, follows, last_mark, leading, mark_in, marks_for, marks_of, may_hold,
+  span, states_of,
+}
 
 // A tile is paired if it matches the one above, and the cell below could make that a line.
 pub data Mark { tile: Tile, is_paired: Bool }
 
 // Lists all that the sweep might remember of a cell.
 pub fn marks(level: Level, row: Int, column: Int) -> List<Mark> {
+  claim result == marks_of(level, row, column)
+
   var found = List<Mark>()
-  for tile in level.choices(row, column) {
+  for at, tile in level.choices(row, column) {
+    invariant found == marks_for(level, row, column, choices_of(level, row, column)[..at])
+
     found.push(Mark { tile, is_paired: false })
     if can_be(level, row - 1, column, tile) and can_be(level, row + 1, column, tile) {
       found.push(Mark { tile, is_paired: true })
@@ -23,22 +31,47 @@ pub fn marks(level: Level, row: Int, column: Int) -> List<Mark> {
 }
 
 fn can_be(level: Level, row: Int, column: Int, tile: Tile) -> Bool {
+  claim result == may_hold(level, row, column, tile)
+
   tile is not none and level.choices(row, column).has(tile)
 }
 
 // One way to fill a cell, and the digit that remembers it.
 pub data Placement { tile: Tile, digit: Int }
 
+pub spec fn are_placements(
+  level: Level,
+  row: Int,
+  column: Int,
+  above: Mark,
+  found: [Placement],
+) -> Bool {
+  found.map(placement => placement.digit) == digits_below(level, row, column, above)
+    and every placement in found {
+      0 <= placement.digit < marks_of(level, row, column).size
+        and placement.tile == last_mark(level, row, column, placement.digit).tile
+    }
+}
+
 // Lists the ways to fill a cell that don't finish a line in its column.
 pub fn placements(level: Level, row: Int, column: Int, above: Mark) -> List<Placement> {
-  digits = marks(level, row, column)
-  var found = List<Placement>()
-  for tile in level.choices(row, column) {
-    if above.is_paired and above.tile == tile { continue }
+  claim are_placements(level, row, column, above, result)
 
-    is_paired = above.tile == tile and can_be(level, row + 1, column, tile)
-    digit = digits.find(Mark { tile, is_paired }) else panic("every mark of a cell is listed")
-    found.push(Placement { tile, digit })
+  var found = List<Placement>()
+  for digit, mark in marks(level, row, column) {
+    invariant found.map(placement => placement.digit) == range_list(0, digit)
+      .filter(done => follows(level, row, column, above, last_mark(level, row, column, done)))
+    invariant every placement in found {
+      0 <= placement.digit < digit
+        and placement.tile == last_mark(level, row, column, placement.digit).tile
+    }
+
+    prove mark == last_mark(level, row, column, digit)
+    matches = above.tile == mark.tile
+    if above.is_paired and matches { continue }
+    if mark.is_paired == (matches and can_be(level, row + 1, column, mark.tile)) {
+      found.push(Placement { tile: mark.tile, digit })
+    }
   }
 
   found
@@ -60,15 +93,30 @@ pub data Link { before: Size, after: Size }
 
 // Returns how many states the window has when it holds exactly this row.
 pub fn state_count(level: Level, row: Int) -> Size {
+  claim result == states_of(level, row)
+
   var count = 1
-  for column in 0..level.width { count *= marks(level, row, column).size }
+  for column in 0..level.width {
+    invariant count == span(level, row, 0, column)
+
+    count *= marks(level, row, column).size
+  }
+
   count
 }
 
 // Reads the marks out of a state in which the window holds exactly this row.
-pub fn marks_in(level: Level, row: Int, state: Int) -> List<Mark> {
+pub fn marks_in(level: Level, row: Int, state: Size) -> List<Mark> {
+  claim result.size == level.width
+    and every column, mark in result { mark == mark_in(level, row, state, column) }
+
   var found = List<Mark>(), rest = state
   for column in reverse 0..level.width {
+    invariant rest == leading(level, row, state, column) and found.size == level.width - column
+    invariant every back, mark in found {
+      mark == mark_in(level, row, state, level.width - 1 - back)
+    }
+
     digits = marks(level, row, column)
     found.push(digits[rest % digits.size])
     rest /= digits.size
