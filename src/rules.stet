@@ -40,6 +40,13 @@ pub spec fn fills(board: Board, level: Level) -> Bool {
   }
 }
 
+// The list has each of the level's fillings once, and nothing else.
+pub spec fn lists_fillings(boards: [Board], level: Level) -> Bool {
+  every board: Board {
+    boards.count_of(board) == Int(fills(board, level) and is_quiet(board))
+  }
+}
+
 pub fn Board.tile(self, row: Int, column: Int) -> Tile {
   claim result == tile_at(self, row, column)
 

@@ -1,0 +1,35 @@
+// Lemmas about lists, which know nothing of boards.
+
+// If just one item's piece can hold the value, only that piece counts.
+pub proof fn count_in_one_piece<T: Exact, U: Exact>(
+  items: [T],
+  piece: fn(T) -> List<U>,
+  key: T,
+  value: U,
+) {
+  require every item in items { identical(item, key) or piece(item).count_of(value) == 0 }
+  claim items.flat_map(piece).count_of(value) == items.count_of(key) * piece(key).count_of(value)
+
+  if items.size > 0 {
+    count_in_one_piece(items[..items.size - 1], piece, key, value)
+  }
+}
+
+pub proof fn count_in_range(size: Int, value: Int) {
+  claim range_list(0, size).count_of(value) == Int(0 <= value < size)
+
+  if size > 0 { count_in_range(size - 1, value) }
+}
+
+pub proof fn single_item_has_one_position<T: Exact>(items: [T], first: Int, second: Int) {
+  require 0 <= first < items.size, 0 <= second < items.size
+  require identical(items[first], items[second]), items.count_of(items[first]) <= 1
+  claim first == second
+
+  if first != second {
+    cut = max(first, second)
+    count_of_concat(items[..cut], items[cut..], items[first])
+    prove items[..cut].count_of(items[..cut][min(first, second)]) > 0
+    prove items[cut..].count_of(items[cut..][0]) > 0
+  }
+}
