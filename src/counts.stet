@@ -32,12 +32,12 @@ pub type Counts { pub readonly size: Size, planes: List<List<u32>> }
 
 pub fn Counts.places(self) -> Size { @planes.size }
 
-// A state's count, with all but its lowest digits dropped.
-pub spec fn Counts.low_part(self, places: Int, state: Int) -> Int {
-  low_value(@planes, places, state)
-}
+pub spec fn Counts.value(self, state: Int) -> Int { low_value(@planes, @planes.size, state) }
 
-pub spec fn Counts.value(self, state: Int) -> Int { @low_part(@planes.size, state) }
+// The sum of these states' counts, each with all but its lowest digits dropped.
+pub spec fn Counts.total(self, places: Int, states: [Int]) -> Int {
+  states.sum(state => low_value(@planes, places, state))
+}
 
 pub fn Counts.ones(size: Size) -> Counts {
   claim result.size == size and every state in 0..size { result.value(state) == 1 }
@@ -60,7 +60,6 @@ pub fn Counts.get(self, state: Int) -> big.Nat {
 
 // Replaces the words with one digit of each count, widened so that they can be added with no carry.
 pub fn Counts.load_digits(self, place: Size, edit words: List<u64>) {
-  claim words.size == @size
   claim @has_digits(place, words)
 
   words.clear()

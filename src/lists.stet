@@ -33,3 +33,17 @@ pub proof fn single_item_has_one_position<T: Exact>(items: [T], first: Int, seco
     prove items[cut..].count_of(items[cut..][0]) > 0
   }
 }
+
+pub proof fn sum_of_pieces<T: Exact, U: Exact>(
+  items: [T],
+  piece: fn(T) -> List<U>,
+  subtotal: fn(T) -> Int,
+  term: fn(U) -> Int,
+) {
+  require every item in items { subtotal(item) == piece(item).sum(term) }
+  claim items.sum(subtotal) == items.flat_map(piece).sum(term)
+
+  if items.size > 0 {
+    sum_of_pieces(items[..items.size - 1], piece, subtotal, term)
+  }
+}

@@ -97,6 +97,32 @@ pub spec fn span(level: Level, row: Int, from: Int, to: Int) -> Int {
 // How many states the window has when it holds exactly this row.
 pub spec fn states_of(level: Level, row: Int) -> Int { span(level, row, 0, level.width) }
 
+// How many it has just before this cell is filled.
+pub spec fn window_size(level: Level, row: Int, column: Int) -> Int {
+  span(level, row - 1, column, level.width) * span(level, row, 0, column)
+}
+
+// How many numbers the two cells before this one can make.
+pub spec fn recent_size(level: Level, row: Int, column: Int) -> Int {
+  claim result >= 1
+
+  radix_of(level, row, column - 2) * radix_of(level, row, column - 1)
+}
+
+// The same, for the cells between those two and the one above this one.
+pub spec fn middle_size(level: Level, row: Int, column: Int) -> Int {
+  claim result >= 1
+
+  span(level, row - 1, column + 1, level.width) * span(level, row, 0, column - 2)
+}
+
+// The same, for all that the window keeps when this cell is filled.
+pub spec fn kept_size(level: Level, row: Int, column: Int) -> Int {
+  claim result >= recent_size(level, row, column)
+
+  middle_size(level, row, column) * recent_size(level, row, column)
+}
+
 // The mark of this cell, in a number whose last digit is that cell's.
 pub spec fn last_mark(level: Level, row: Int, column: Int, digits: Int) -> Mark {
   marks_of(level, row, column)[if digits < 0 { 0 } else { digits % radix_of(level, row, column) }]
@@ -176,4 +202,26 @@ pub proof fn state_is_in_range(level: Level, row: Int, state: Int) {
   claim (state < states_of(level, row)) == (leading(level, row, state, 0) == 0)
 
   state_splits(level, row, state, 0)
+}
+
+pub proof fn span_ends_with_recent(level: Level, row: Int, column: Int) {
+  claim span(level, row, 0, column)
+    == span(level, row, 0, column - 2) * recent_size(level, row, column)
+
+  prove span(level, row, 0, column)
+    == span(level, row, 0, column - 1) * radix_of(level, row, column - 1)
+  prove span(level, row, 0, column - 1)
+    == span(level, row, 0, column - 2) * radix_of(level, row, column - 2)
+}
+
+pub proof fn window_slides(level: Level, row: Int, column: Int) {
+  require 0 <= column < level.width
+
+  spec kept = kept_size(level, row, column)
+  claim kept == span(level, row - 1, column + 1, level.width) * span(level, row, 0, column)
+  claim window_size(level, row, column) == kept * radix_of(level, row - 1, column)
+  claim window_size(level, row, column + 1) == kept * radix_of(level, row, column)
+
+  span_ends_with_recent(level, row, column)
+  span_splits(level, row - 1, column, level.width)
 }

@@ -2,6 +2,7 @@
 import big
 import ./counts { Counts, Totals }
 import ./levels { Level }
+import ./paths { advanced, is_chain, origins, size_at, total_at }
 import ./window { Step }
 
 pub fn count(level: Level) -> big.Nat {
@@ -28,43 +29,112 @@ fn ways_after_last_row(level: Level) -> Counts {
 
 // Turns the ways to finish the board from each state after this row into those from before it.
 fn back_over_row(level: Level, row: Int, after: Counts) -> Counts {
+  require after.size == window.state_count(level, row)
+
   summed(after, window.steps(level, row), :backward, window.state_count(level, row - 1))
 }
 
 // Turns the ways to reach each state before this row into the ways to reach each state after it.
 pub fn forward_over_row(level: Level, row: Int, before: Counts) -> Counts {
+  require before.size == window.state_count(level, row - 1)
+
   summed(before, window.steps(level, row), :forward, window.state_count(level, row))
 }
 
 type Direction = backward | forward
 
+// The states of the old table whose counts add up to this state's in the new one.
+spec fn terms(steps: [Step], direction: Direction, state: Int) -> List<Int> {
+  match direction {
+    :backward => advanced(steps, steps.size, [state])
+    :forward => origins(steps, steps.size, state)
+  }
+}
+
 // Takes a table through the steps one digit at a time, so that they work on machine words and never
 // have to carry. The table that comes out has `size` states.
 fn summed(table: Counts, steps: [Step], direction: Direction, size: Size) -> Counts {
+  proved require is_chain(steps)
+  proved require match direction {
+    :backward => size == size_at(steps, 0) and table.size == size_at(steps, steps.size)
+    :forward => table.size == size_at(steps, 0) and size == size_at(steps, steps.size)
+  }
+
+  claim result.size == size
+  claim every state in 0..size {
+    result.value(state) == table.total(table.places(), terms(steps, direction, state))
+  }
+
   var totals = Totals(size), words = List<u64>(), spare = List<u64>()
   for place in 0..table.places() {
+    invariant totals.size == size and totals.places() == place
+    invariant every state in 0..size {
+      totals.value(state) == table.total(place, terms(steps, direction, state))
+    }
+
     table.load_digits(place, edit words)
+    spec digits = words
     match direction {
       :backward => sum_backward(steps, edit words, edit spare)
       :forward => sum_forward(steps, edit words, edit spare)
     }
 
     totals.add_place(words)
+    prove every state in 0..size {
+      totals.value(state) == table.total(place + 1, terms(steps, direction, state))
+    } by {
+      prove words[state] == total_at(digits, terms(steps, direction, state))
+      counts.total_gains_a_place(table, place, digits, terms(steps, direction, state))
+    }
   }
 
   totals.into_counts()
 }
 
 fn sum_backward(steps: [Step], edit words: List<u64>, edit spare: List<u64>) {
-  for step in reverse steps {
+  proved require is_chain(steps) and words.size == size_at(steps, steps.size)
+  claim words.size == size_at(steps, 0)
+  claim every state, word in words {
+    word == total_at(old words, advanced(steps, steps.size, [state]))
+  }
+
+  for at, step in reverse steps {
+    invariant words.size == size_at(steps, at)
+    invariant every state in 0..size_at(steps, 0) {
+      total_at(words, advanced(steps, at, [state]))
+        == total_at(old words, advanced(steps, steps.size, [state]))
+    }
+
     step.sum_backward(words, edit spare)
+    prove every state in 0..size_at(steps, 0) {
+      total_at(spare, advanced(steps, at, [state]))
+        == total_at(words, advanced(steps, at + 1, [state]))
+    } by {
+      paths.total_goes_back(steps, at, step, spare, words, [state])
+    }
+
     swap(edit words, edit spare)
   }
 }
 
 fn sum_forward(steps: [Step], edit words: List<u64>, edit spare: List<u64>) {
-  for step in steps {
+  proved require is_chain(steps) and words.size == size_at(steps, 0)
+  claim words.size == size_at(steps, steps.size)
+  claim every state, word in words {
+    word == total_at(old words, origins(steps, steps.size, state))
+  }
+
+  for at, step in steps {
+    invariant words.size == size_at(steps, at)
+    invariant every state, word in words { word == total_at(old words, origins(steps, at, state)) }
+
     step.sum_forward(words, edit spare)
+    prove every state, word in spare {
+      word == total_at(old words, origins(steps, at + 1, state))
+    } by {
+      paths.total_goes_forward(steps, at, step, old words, words, state)
+    }
+
     swap(edit words, edit spare)
   }
 }

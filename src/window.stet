@@ -4,10 +4,11 @@
 // A state of the window is a number, with a digit for each cell and the oldest cell first. A digit
 // is a position in that cell's list of marks, so holes and fixed tiles make for fewer states.
 import ./levels { Level, Tile }
+import ./paths { is_chain, is_closed, size_at, linked_from, linked_to, sources, targets, total_at }
 import ./rules { is_line }
 import ./states {
   choices_of, digits_below, follows, last_mark, leading, mark_in, marks_for, marks_of, may_hold,
-  span, states_of,
+  kept_size, middle_size, radix_of, recent_size, span, states_of, window_size,
 }
 
 // A tile is paired if it matches the one above, and the cell below could make that a line.
@@ -127,8 +128,15 @@ pub fn marks_in(level: Level, row: Int, state: Size) -> List<Mark> {
 
 // Returns a step for each cell of the row.
 pub fn steps(level: Level, row: Int) -> List<Step> {
+  claim result.size == level.width and is_chain(result)
+  claim size_at(result, 0) == states_of(level, row - 1)
+    and size_at(result, level.width) == states_of(level, row)
+
   var found = List<Step>(), size = state_count(level, row - 1)
   for column in 0..level.width {
+    invariant found.size == column and size == window_size(level, row, column)
+    invariant every done, made in found { is_step(level, row, done, made) }
+
     next = step(level, row, column, size)
     size = next.size_after
     found.push(next)
@@ -137,18 +145,47 @@ pub fn steps(level: Level, row: Int) -> List<Step> {
   found
 }
 
+spec fn is_step(level: Level, row: Int, column: Int, made: Step) -> Bool {
+  is_closed(made)
+    and made.size_before == window_size(level, row, column)
+    and made.size_after == window_size(level, row, column + 1)
+}
+
 fn step(level: Level, row: Int, column: Int, size_before: Size) -> Step {
+  proved require 0 <= column < level.width and size_before == window_size(level, row, column)
+  claim is_step(level, row, column, result)
+
   oldest = marks(level, row - 1, column)
   second_left = marks(level, row, column - 2)
   left = marks(level, row, column - 1)
   radix = marks(level, row, column).size
   kept = size_before / oldest.size
   recent_states = second_left.size * left.size
+  prove kept == kept_size(level, row, column)
+      and kept / recent_states == middle_size(level, row, column) by {
+    states.window_slides(level, row, column)
+    quotient_bound(size_before, oldest.size, kept_size(level, row, column))
+    quotient_bound(kept, recent_states, middle_size(level, row, column))
+  }
+
+  proof states.window_slides(level, row, column)
 
   var links = List<Link>()
   for oldest_digit, above in oldest {
+    invariant every link in links {
+      link.before < size_before - kept + recent_states and link.after < recent_states * radix
+    }
+
     for placement in placements(level, row, column, above) {
+      invariant every link in links {
+        link.before < size_before - kept + recent_states and link.after < recent_states * radix
+      }
+
       for recent in 0..recent_states {
+        invariant every link in links {
+          link.before < size_before - kept + recent_states and link.after < recent_states * radix
+        }
+
         if is_line(
           second_left[recent / left.size].tile,
           left[recent % left.size].tile,
@@ -177,22 +214,66 @@ fn step(level: Level, row: Int, column: Int, size_before: Size) -> Step {
 
 // Given a number for each state after the step, sums those that each state before it leads to.
 pub fn Step.sum_backward(self, after: [u64], edit before: List<u64>) {
+  claim before.size == @size_before
+  claim every state, sum in before { sum == total_at(after, targets(self, @middles, state)) }
+
   before.clear()
   before.grow_to(@size_before, 0)
   for middle in 0..@middles {
+    invariant every state, sum in before { sum == total_at(after, targets(self, middle, state)) }
+
+    spec earlier = before
     edit sums = before[middle * @shift_before..]
     terms = after[middle * @shift_after..]
-    for link in @links { sums[link.before] += terms[link.after] }
+    for at, link in @links {
+      invariant every state, sum in sums {
+        sum
+          == earlier[middle * @shift_before + state]
+            + total_at(terms, linked_from(@links[..at], state))
+      }
+
+      sums[link.before] += terms[link.after]
+    }
+
+    prove every state, sum in before {
+      sum == total_at(after, targets(self, middle + 1, state))
+    } by {
+      spec linked = linked_from(@links, state - middle * @shift_before)
+      prove sum == earlier[state] + total_at(terms, linked)
+      paths.shifted_total(after, targets(self, middle, state), linked, middle * @shift_after)
+    }
   }
 }
 
 // Given a number for each state before the step, sums those that lead to each state after it.
 pub fn Step.sum_forward(self, before: [u64], edit after: List<u64>) {
+  claim after.size == @size_after
+  claim every state, sum in after { sum == total_at(before, sources(self, @middles, state)) }
+
   after.clear()
   after.grow_to(@size_after, 0)
   for middle in 0..@middles {
+    invariant every state, sum in after { sum == total_at(before, sources(self, middle, state)) }
+
+    spec earlier = after
     edit sums = after[middle * @shift_after..]
     terms = before[middle * @shift_before..]
-    for link in @links { sums[link.after] += terms[link.before] }
+    for at, link in @links {
+      invariant every state, sum in sums {
+        sum
+          == earlier[middle * @shift_after + state]
+            + total_at(terms, linked_to(@links[..at], state))
+      }
+
+      sums[link.after] += terms[link.before]
+    }
+
+    prove every state, sum in after {
+      sum == total_at(before, sources(self, middle + 1, state))
+    } by {
+      spec linked = linked_to(@links, state - middle * @shift_after)
+      prove sum == earlier[state] + total_at(terms, linked)
+      paths.shifted_total(before, sources(self, middle, state), linked, middle * @shift_before)
+    }
   }
 }

@@ -31,3 +31,16 @@ proof fn carried(place: Int, digit: Int, carry_out: Int, sum: Int, carry_in: Int
   claim big.place_value(place) * digit + big.place_value(place + 1) * carry_out
     == big.place_value(place) * sum + big.place_value(place) * carry_in
 }
+
+pub proof fn total_gains_a_place(table: Counts, place: Int, digits: [u64], states: [Int]) {
+  require place >= 0, table.has_digits(place, digits)
+  claim table.total(place + 1, states)
+    == table.total(place, states)
+      + big.place_value(place) * states.sum(state => word_at(digits, state))
+
+  if states.size > 0 {
+    last = states[states.size - 1]
+    total_gains_a_place(table, place, digits, states[..states.size - 1])
+    prove word_at(digits, last) == digit_at(table.planes, place, last)
+  }
+}
