@@ -47,3 +47,14 @@ pub proof fn sum_of_pieces<T: Exact, U: Exact>(
     sum_of_pieces(items[..items.size - 1], piece, subtotal, term)
   }
 }
+
+pub proof fn size_of_pieces<T: Exact, U: Exact>(
+  items: [T],
+  piece: fn(T) -> List<U>,
+  size: fn(T) -> Int,
+) {
+  require every item in items { size(item) == piece(item).size }
+  claim items.sum(size) == items.flat_map(piece).size
+
+  if items.size > 0 { size_of_pieces(items[..items.size - 1], piece, size) }
+}

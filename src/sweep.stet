@@ -2,20 +2,44 @@
 import big
 import ./counts { Counts, Totals }
 import ./levels { Level }
+import ./listing { endings, fillings_of, successors, tiles_in, topped }
+import ./lists
 import ./paths { advanced, is_chain, origins, size_at, total_at }
+import ./states { states_of }
 import ./window { Step }
 
+part proofs/sweep
+
+// The table has the ways to finish the board from each state, once this many rows have been filled.
+pub spec fn has_finishes(table: Counts, level: Level, rows: Int) -> Bool {
+  table.size == states_of(level, rows - 1)
+    and every state in 0..table.size { table.value(state) == endings(level, rows, state).size }
+}
+
 pub fn count(level: Level) -> big.Nat {
+  claim result.value() == fillings_of(level).size
+
   var ways = ways_after_last_row(level)
-  for row in reverse 0..level.height() { ways = back_over_row(level, row, ways) }
+  for row in reverse 0..level.height() {
+    invariant has_finishes(ways, level, row)
+
+    ways = back_over_row(level, row, ways)
+  }
+
   ways.get(0)
 }
 
 // Item n has the ways to finish the board from each state, once n rows have been filled. There's
 // one state before the first row, so item 0 has just the level's count.
 pub fn ways_to_finish(level: Level) -> List<Counts> {
+  claim result.size == level.rows.size + 1
+  claim every rows, table in result { has_finishes(table, level, rows) }
+
   var tables: List<Counts> = [ways_after_last_row(level)]
   for row in reverse 0..level.height() {
+    invariant tables.size == level.rows.size + 1 - row
+    invariant every back, table in tables { has_finishes(table, level, level.rows.size - back) }
+
     tables.push(back_over_row(level, row, tables[tables.size - 1]))
   }
 
@@ -24,12 +48,21 @@ pub fn ways_to_finish(level: Level) -> List<Counts> {
 }
 
 fn ways_after_last_row(level: Level) -> Counts {
+  claim has_finishes(result, level, level.rows.size)
+
   Counts.ones(window.state_count(level, level.height() - 1))
 }
 
 // Turns the ways to finish the board from each state after this row into those from before it.
 fn back_over_row(level: Level, row: Int, after: Counts) -> Counts {
-  require after.size == window.state_count(level, row)
+  proved require row < level.rows.size and has_finishes(after, level, row + 1)
+  claim has_finishes(result, level, row)
+
+  prove every state in 0..states_of(level, row - 1) {
+    after.total(after.places(), successors(level, row, state)) == endings(level, row, state).size
+  } by {
+    finishes_add_up(level, row, after, state)
+  }
 
   summed(after, window.steps(level, row), :backward, window.state_count(level, row - 1))
 }

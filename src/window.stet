@@ -4,12 +4,18 @@
 // A state of the window is a number, with a digit for each cell and the oldest cell first. A digit
 // is a position in that cell's list of marks, so holes and fixed tiles make for fewer states.
 import ./levels { Level, Tile }
-import ./paths { is_chain, is_closed, size_at, linked_from, linked_to, sources, targets, total_at }
+import ./listing { ends_line, extension, extensions, options_at, row_starts, successors }
+import ./paths {
+  advanced, shifted, is_chain, is_closed, size_at, linked_from, linked_to, sources, targets,
+  total_at,
+}
 import ./rules { is_line }
 import ./states {
   choices_of, digits_below, follows, last_mark, leading, mark_in, marks_for, marks_of, may_hold,
-  kept_size, middle_size, radix_of, recent_size, span, states_of, window_size,
+  kept_size, middle_size, radix_of, recent_size, span, states_of, trailing, window_size,
 }
+
+part proofs/window
 
 // A tile is paired if it matches the one above, and the cell below could make that a line.
 pub data Mark { tile: Tile, is_paired: Bool }
@@ -131,6 +137,9 @@ pub fn steps(level: Level, row: Int) -> List<Step> {
   claim result.size == level.width and is_chain(result)
   claim size_at(result, 0) == states_of(level, row - 1)
     and size_at(result, level.width) == states_of(level, row)
+  claim every state in 0..states_of(level, row - 1) {
+    advanced(result, level.width, [state]) == successors(level, row, state)
+  }
 
   var found = List<Step>(), size = state_count(level, row - 1)
   for column in 0..level.width {
@@ -142,13 +151,13 @@ pub fn steps(level: Level, row: Int) -> List<Step> {
     found.push(next)
   }
 
-  found
-}
+  prove every state in 0..states_of(level, row - 1) {
+    advanced(found, level.width, [state]) == successors(level, row, state)
+  } by {
+    steps_fill_the_row(level, row, found, state, level.width)
+  }
 
-spec fn is_step(level: Level, row: Int, column: Int, made: Step) -> Bool {
-  is_closed(made)
-    and made.size_before == window_size(level, row, column)
-    and made.size_after == window_size(level, row, column + 1)
+  found
 }
 
 fn step(level: Level, row: Int, column: Int, size_before: Size) -> Step {
@@ -172,20 +181,56 @@ fn step(level: Level, row: Int, column: Int, size_before: Size) -> Step {
 
   var links = List<Link>()
   for oldest_digit, above in oldest {
+    invariant every before in 0..size_before {
+      linked_from(links, before)
+        == if before < oldest_digit * kept { due_links(level, row, column, before) } else { [] }
+    }
+
     invariant every link in links {
       link.before < size_before - kept + recent_states and link.after < recent_states * radix
     }
 
-    for placement in placements(level, row, column, above) {
+    first = oldest_digit * kept
+    spec options = digits_below(level, row, column, above)
+    spec earlier = links
+    for at, placement in placements(level, row, column, above) {
+      invariant every before in 0..size_before {
+        linked_from(links, before)
+          == if first <= before < first + recent_states {
+            extensions(level, row, column, before - first, options[..at])
+          } else {
+            linked_from(earlier, before)
+          }
+      }
+
       invariant every link in links {
         link.before < size_before - kept + recent_states and link.after < recent_states * radix
       }
 
+      prove options[at] == placement.digit
+      spec unplaced = links
       for recent in 0..recent_states {
+        invariant every before in 0..size_before {
+          linked_from(links, before)
+            == linked_from(unplaced, before)
+              + if first <= before < first + recent {
+                extension(level, row, column, before - first, placement.digit)
+              } else {
+                []
+              }
+        }
+
         invariant every link in links {
           link.before < size_before - kept + recent_states and link.after < recent_states * radix
         }
 
+        prove second_left[recent / left.size]
+          == last_mark(level, row, column - 2, recent / left.size)
+        prove ends_line(level, row, column, recent, placement.tile) == is_line(
+          second_left[recent / left.size].tile,
+          left[recent % left.size].tile,
+          placement.tile,
+        )
         if is_line(
           second_left[recent / left.size].tile,
           left[recent % left.size].tile,
@@ -194,11 +239,20 @@ fn step(level: Level, row: Int, column: Int, size_before: Size) -> Step {
           continue
         }
 
-        links.push(Link {
-          before: oldest_digit * kept + recent,
-          after: recent * radix + placement.digit,
-        })
+        links.push(Link { before: first + recent, after: recent * radix + placement.digit })
       }
+    }
+
+    prove every before in first..first + kept {
+      due_links(level, row, column, before)
+        == if before < first + recent_states {
+          extensions(level, row, column, before - first, options)
+        } else {
+          []
+        }
+    } by {
+      index_splits(oldest_digit, before - first, kept)
+      prove above == last_mark(level, row - 1, column, oldest_digit)
     }
   }
 
