@@ -9,6 +9,7 @@ import ./levels { Level }
 import ./odds
 import ./plans { Keeping, Plan }
 import ./report
+import ./rules { lists_fillings }
 import ./sweep
 
 claim never uses Stdout except [print, cli.read, cli.report]
@@ -93,6 +94,14 @@ fn gave_up(dealt: Int, options: DealOptions) -> Failure {
 }
 
 fn print_count(level: Level, max_megabytes: Int) {
+  claim before print(text) {
+    last plan_sweep returned plan
+      and lists_fillings(plan.boards(), level)
+      and text == decimal(plan.boards().size) + "\n"
+  }
+
+  claim if succeeds { print.calls.size == 1 and print never failed }
+
   plan = plan_sweep(level, :latest_row, max_megabytes)
   print("{sweep.count(plan.level)}\n")
 }

@@ -1,28 +1,69 @@
 // Decides which way to sweep a level, and refuses one that won't fit in memory before any is used.
 import ./counts
 import ./levels { Level }
+import ./listing { fillings_of, is_grid }
+import ./rules { Board, fills, is_quiet, line_starts_at, lists_fillings, tile_at }
+import ./states { kept_size, states_of, window_size, window_slides }
 import ./window
+
+part proofs/plans
 
 // `level` is the one to sweep from top to bottom. If it's transposed, its rows are the designer's
 // columns.
 pub data Plan { level: Level, is_transposed: Bool }
+
+// Turns the rows of one of this level's boards into columns.
+pub spec fn flipped(level: Level, board: Board) -> Board {
+  opaque
+
+  claim is_grid(result.rows, level.width, level.rows.size)
+  claim every column in 0..level.width {
+    every row in 0..level.rows.size { result.rows[column][row] == tile_at(board, row, column) }
+  }
+
+  prove level.rows[0].size == level.width
+
+  Board {
+    rows: range_list(0, level.width)
+      .map(column => range_list(0, level.rows.size).map(row => tile_at(board, row, column))),
+  }
+}
+
+// The fillings in the order of the sweep, but the way up that the designer drew the level.
+pub spec fn Plan.boards(self) -> List<Board> {
+  swept = fillings_of(@level)
+  if @is_transposed { swept.map(board => flipped(@level, board)) } else { swept }
+}
 
 // Whether a sweep drops each row's counts as it goes, keeps them all, or also tallies each cell.
 pub type Keeping = latest_row | every_row | every_row_and_tally
 
 pub type TooLarge = too_wide | needs_megabytes(i128)
 
-// `Counts.summed` needs fewer terms than this. So many states would take over 100 GB anyway.
+// `Totals.add_place` needs fewer terms than this. So many states would take over 100 GB anyway.
 const max_states = (1 << counts.digit_bits) - 1
+
+pub spec fn is_narrow(level: Level) -> Bool {
+  every row in 0..level.rows.size { states_of(level, row) <= max_states }
+}
 
 const megabyte = 1_000_000
 const list_overhead = 64
 
 // Sweeps down the level or across it, whichever takes less memory.
 pub fn choose(level: Level, keeping: Keeping, max_megabytes: Int) -> Plan {
+  claim if succeeds {
+    lists_fillings(result.boards(), level) and is_narrow(result.level)
+  }
+
   var best: (Plan, i128)? = none
   for is_transposed in [false, true] {
+    invariant if best is some((plan, _)) {
+      lists_fillings(plan.boards(), level) and is_narrow(plan.level)
+    }
+
     turned = if is_transposed { level.transposed() } else { copy level }
+    proof plan_lists_fillings(Plan { level: turned, is_transposed }, level)
     bytes = bytes_needed(turned, keeping) else continue
     if best is some((_, fewest)) and fewest <= bytes { continue }
     best = (Plan { level: turned, is_transposed }, bytes)
@@ -36,10 +77,18 @@ pub fn choose(level: Level, keeping: Keeping, max_megabytes: Int) -> Plan {
 
 // Estimates the peak, on the high side. Returns none if the window ever has too many states.
 fn bytes_needed(level: Level, keeping: Keeping) -> i128? {
+  claim (result is none) or is_narrow(level)
+
   all_open_cells = level.rows.sum(row => row.count(cell => cell is :open))
   var states = 1, most_states = 1, open_cells = all_open_cells, kept: i128 = 0
   for row, cells in level.rows {
+    invariant states == states_of(level, row - 1) and states <= max_states
+    invariant every done in 0..row { states_of(level, done) <= max_states }
+
     for column, cell in cells {
+      invariant states == window_size(level, row, column) and states <= max_states
+
+      proof window_slides(level, row, column)
       states =
         states / window.marks(level, row - 1, column).size * window.marks(level, row, column).size
       if states > max_states { return none }

@@ -86,6 +86,7 @@ pub spec fn radix_of(level: Level, row: Int, column: Int) -> Int {
 pub spec fn span(level: Level, row: Int, from: Int, to: Int) -> Int {
   decreases to - from
   claim result >= 1
+  claim if row < 0 { result == 1 }
 
   if to <= from {
     1
