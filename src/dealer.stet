@@ -5,7 +5,7 @@ import random { Rng }
 import ./fillings { Fillings }
 import ./levels { Level }
 import ./moves { Move, is_legal }
-import ./rules { Board, fills, is_quiet }
+import ./rules { Board, fills, is_quiet, lists_fillings }
 
 // A board, and one of the moves that it offers.
 pub data Deal { board: Board, move: Move }
@@ -14,10 +14,10 @@ pub spec fn is_playable(level: Level, deal: Deal) -> Bool {
   fills(deal.board, level) and is_quiet(deal.board) and is_legal(level, deal.board, deal.move)
 }
 
-// Returns none if no attempt gave a playable board, though one may exist. The fillings have to be
-// this level's, and there has to be at least one.
+// Returns none if no attempt gave a playable board, though one may exist.
 pub fn deal(level: Level, fillings: Fillings, max_attempts: Int, edit rng: Rng) -> Deal? {
   require max_attempts >= 0
+  proved require lists_fillings(fillings.boards(), level) and fillings.boards().size > 0
   claim if result is some(dealt) { is_playable(level, dealt) }
   claim draw.calls.size <= max_attempts
   claim if result is none { draw.calls.size == max_attempts }
@@ -37,18 +37,24 @@ pub fn deal(level: Level, fillings: Fillings, max_attempts: Int, edit rng: Rng) 
   none
 }
 
-// The sweep isn't proved, so each board that comes from it is checked.
 fn draw(level: Level, fillings: Fillings, edit rng: Rng) -> Board {
+  proved require lists_fillings(fillings.boards(), level)
   claim fills(result, level) and is_quiet(result)
 
+  // The board is decided by one number, which is drawn from all of the fillings' numbers.
+  claim random_below.calls.size == 1
+  claim before random_below(limit, _) { limit.value() == fillings.boards().size }
+  claim every random_below(_, _) returned number { fillings.boards().get(number.value()) == result }
+
   board = fillings.at(random_below(fillings.count(), edit rng))
-  if not board.fits(level) or board.has_line() { panic("the sweep numbers only valid fillings") }
+  prove fillings.boards().count_of(board) > 0
   board
 }
 
 // Draws again if the number is too large, since taking a remainder would favor the small ones.
 fn random_below(limit: big.Nat, edit rng: Rng) -> big.Nat {
   require not limit.is_zero()
+  claim result.value() < limit.value()
 
   bits = limit.bit_length()
   loop {

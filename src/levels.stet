@@ -48,6 +48,9 @@ pub fn Level.transposed(self) -> Level {
 
 // Turns rows of this width into columns.
 pub fn transpose<T: Copy>(rows: [List<T>], width: Size) -> List<List<T>> {
+  require every row in rows { row.size == width }
+  claim never panics
+
   List.filled_by(width, column => rows.map(row => row[column]))
 }
 

@@ -58,3 +58,24 @@ pub proof fn size_of_pieces<T: Exact, U: Exact>(
 
   if items.size > 0 { size_of_pieces(items[..items.size - 1], piece, size) }
 }
+
+pub proof fn item_of_a_piece<T: Exact, U: Exact>(
+  items: [T],
+  piece: fn(T) -> List<U>,
+  size: fn(T) -> Int,
+  at: Int,
+  offset: Int,
+) {
+  require every item in items { size(item) == piece(item).size }
+  require 0 <= at < items.size, 0 <= offset < piece(items[at]).size
+
+  spec position = items[..at].sum(size) + offset
+  claim 0 <= position < items.flat_map(piece).size
+    and identical(items.flat_map(piece)[position], piece(items[at])[offset])
+
+  if at == items.size - 1 {
+    size_of_pieces(items[..at], piece, size)
+  } else {
+    item_of_a_piece(items[..items.size - 1], piece, size, at, offset)
+  }
+}

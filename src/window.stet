@@ -114,6 +114,8 @@ pub fn state_count(level: Level, row: Int) -> Size {
 
 // Reads the marks out of a state in which the window holds exactly this row.
 pub fn marks_in(level: Level, row: Int, state: Size) -> List<Mark> {
+  require -1 <= row < level.height()
+  claim never panics
   claim result.size == level.width
     and every column, mark in result { mark == mark_in(level, row, state, column) }
 

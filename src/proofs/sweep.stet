@@ -1,6 +1,6 @@
 part of sweep
 
-proof fn finishes_add_up(level: Level, row: Int, after: Counts, state: Int) {
+pub proof fn finishes_add_up(level: Level, row: Int, after: Counts, state: Int) {
   require row < level.rows.size, has_finishes(after, level, row + 1)
   claim after.total(after.places(), successors(level, row, state))
     == endings(level, row, state).size

@@ -123,7 +123,7 @@ spec fn upper_part(level: Level, row: Int, state: Int, column: Int) -> Int {
   trailing(level, row - 1, state, column) * span(level, row, 0, column)
 }
 
-proof fn two_digits_fit(high: Int, highs: Int, low: Int, lows: Int) {
+pub proof fn two_digits_fit(high: Int, highs: Int, low: Int, lows: Int) {
   require 0 <= high < highs, 0 <= low < lows
   claim 0 <= high * lows + low < highs * lows
 }
