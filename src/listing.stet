@@ -54,6 +54,12 @@ pub spec fn successors(level: Level, row: Int, state: Int) -> List<Int> {
   row_starts(level, row, state, level.width)
 }
 
+// The state that each way to fill this many rows ends in.
+pub spec fn reached(level: Level, rows: Int) -> List<Int> {
+  if rows <= 0 { return [0] }
+  reached(level, rows - 1).flat_map(state => successors(level, rows - 1, state))
+}
+
 pub spec fn tiles_in(level: Level, row: Int, state: Int) -> List<Tile> {
   range_list(0, level.width).map(column => mark_in(level, row, state, column).tile)
 }

@@ -79,3 +79,34 @@ pub proof fn item_of_a_piece<T: Exact, U: Exact>(
     item_of_a_piece(items[..items.size - 1], piece, size, at, offset)
   }
 }
+
+// Both count the pairs of equal items.
+pub proof fn matches_either_way(first: [Int], second: [Int]) {
+  claim first.sum(item => second.count_of(item)) == second.sum(item => first.count_of(item))
+
+  if first.size > 0 {
+    matches_either_way(first[..first.size - 1], second)
+    matches_of_one_more(first[..first.size - 1], first[first.size - 1], second)
+  }
+}
+
+proof fn matches_of_one_more(first: [Int], last: Int, second: [Int]) {
+  claim second.sum(item => (first + [last]).count_of(item))
+    == second.sum(item => first.count_of(item)) + second.count_of(last)
+
+  if second.size > 0 { matches_of_one_more(first, last, second[..second.size - 1]) }
+}
+
+pub proof fn count_in_pieces<T: Exact>(
+  items: [T],
+  piece: fn(T) -> List<Int>,
+  count: fn(T) -> Int,
+  value: Int,
+) {
+  require every item in items { count(item) == piece(item).count_of(value) }
+  claim items.sum(count) == items.flat_map(piece).count_of(value)
+
+  if items.size > 0 {
+    count_in_pieces(items[..items.size - 1], piece, count, value)
+  }
+}

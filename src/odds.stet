@@ -16,6 +16,8 @@ pub fn of(plan: Plan) -> Odds {
   finishes = sweep.ways_to_finish(level)
   var starts = Counts.ones(1), rows = List<List<Tally>>()
   for row in 0..level.height() {
+    invariant sweep.has_starts(starts, level, row)
+
     starts = sweep.forward_over_row(level, row, starts)
     rows.push(tally_row(level, row, starts, finishes[row + 1]))
   }

@@ -190,3 +190,88 @@ pub proof fn total_goes_forward(
     source => word_at(first, source),
   )
 }
+
+proof fn links_go_both_ways(links: [Link], before: Int, after: Int) {
+  claim linked_from(links, before).count_of(after) == linked_to(links, after).count_of(before)
+
+  if links.size > 0 { links_go_both_ways(links[..links.size - 1], before, after) }
+}
+
+proof fn count_in_shifted(states: [Int], shift: Int, state: Int) {
+  claim shifted(states, shift).count_of(state) == states.count_of(state - shift)
+
+  if states.size > 0 { count_in_shifted(states[..states.size - 1], shift, state) }
+}
+
+proof fn step_goes_both_ways(step: Step, middles: Int, source: Int, target: Int) {
+  claim targets(step, middles, source).count_of(target)
+    == sources(step, middles, target).count_of(source)
+
+  if middles > 0 {
+    (before, after) = ((middles - 1) * step.shift_before, (middles - 1) * step.shift_after)
+    step_goes_both_ways(step, middles - 1, source, target)
+    links_go_both_ways(step.links, source - before, target - after)
+    count_in_shifted(linked_from(step.links, source - before), after, target)
+    count_in_shifted(linked_to(step.links, target - after), before, source)
+  }
+}
+
+// Going back from a state finds as many paths from the starts as going forward from them does.
+pub proof fn paths_go_both_ways(steps: [Step], count: Int, starts: [Int], state: Int) {
+  claim origins(steps, count, state).sum(origin => starts.count_of(origin))
+    == advanced(steps, count, starts).count_of(state)
+
+  if 0 < count <= steps.size {
+    step = steps[count - 1]
+    behind = sources(step, step.middles, state)
+    arrived = advanced(steps, count - 1, starts)
+    prove every source in behind {
+      arrived.count_of(source)
+        == origins(steps, count - 1, source).sum(origin => starts.count_of(origin))
+    } by {
+      paths_go_both_ways(steps, count - 1, starts, source)
+    }
+
+    lists.sum_of_pieces(
+      behind,
+      source => origins(steps, count - 1, source),
+      source => arrived.count_of(source),
+      origin => starts.count_of(origin),
+    )
+    prove every source in arrived {
+      behind.count_of(source) == targets(step, step.middles, source).count_of(state)
+    } by {
+      step_goes_both_ways(step, step.middles, source, state)
+    }
+
+    lists.count_in_pieces(
+      arrived,
+      source => targets(step, step.middles, source),
+      source => behind.count_of(source),
+      state,
+    )
+    lists.matches_either_way(behind, arrived)
+  }
+}
+
+pub proof fn origins_are_states(steps: [Step], count: Int, state: Int) {
+  require is_chain(steps), 0 <= count <= steps.size, 0 <= state < size_at(steps, count)
+  claim are_below(origins(steps, count, state), size_at(steps, 0))
+
+  if count > 0 {
+    step = steps[count - 1]
+    neighbors_are_states(step, step.middles, state)
+    prove every source in sources(step, step.middles, state) {
+      are_below(origins(steps, count - 1, source), size_at(steps, 0))
+    } by {
+      origins_are_states(steps, count - 1, source)
+    }
+  }
+}
+
+pub proof fn paths_are_separate(steps: [Step], count: Int, first: [Int], second: [Int]) {
+  claim advanced(steps, count, first + second)
+    == advanced(steps, count, first) + advanced(steps, count, second)
+
+  if count > 0 { paths_are_separate(steps, count - 1, first, second) }
+}

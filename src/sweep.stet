@@ -2,7 +2,7 @@
 import big
 import ./counts { Counts, Totals }
 import ./levels { Level }
-import ./listing { endings, fillings_of, successors, tiles_in, topped }
+import ./listing { endings, fillings_of, reached, successors, tiles_in, topped }
 import ./lists
 import ./paths { advanced, is_chain, origins, size_at, total_at }
 import ./states { states_of }
@@ -14,6 +14,12 @@ part proofs/sweep
 pub spec fn has_finishes(table: Counts, level: Level, rows: Int) -> Bool {
   table.size == states_of(level, rows - 1)
     and every state in 0..table.size { table.value(state) == endings(level, rows, state).size }
+}
+
+// The table has the ways to reach each state, by filling this many rows.
+pub spec fn has_starts(table: Counts, level: Level, rows: Int) -> Bool {
+  table.size == states_of(level, rows - 1)
+    and every state in 0..table.size { table.value(state) == reached(level, rows).count_of(state) }
 }
 
 pub fn count(level: Level) -> big.Nat {
@@ -69,9 +75,18 @@ fn back_over_row(level: Level, row: Int, after: Counts) -> Counts {
 
 // Turns the ways to reach each state before this row into the ways to reach each state after it.
 pub fn forward_over_row(level: Level, row: Int, before: Counts) -> Counts {
-  require before.size == window.state_count(level, row - 1)
+  proved require row >= 0 and has_starts(before, level, row)
+  claim has_starts(result, level, row + 1)
 
-  summed(before, window.steps(level, row), :forward, window.state_count(level, row))
+  steps = window.steps(level, row)
+  prove every state in 0..states_of(level, row) {
+    before.total(before.places(), origins(steps, steps.size, state))
+      == reached(level, row + 1).count_of(state)
+  } by {
+    starts_add_up(level, row, steps, before, state)
+  }
+
+  summed(before, steps, :forward, window.state_count(level, row))
 }
 
 type Direction = backward | forward

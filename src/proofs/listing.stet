@@ -433,3 +433,13 @@ proof fn board_is_listed(level: Level, board: Board) {
     good_rows_make_a_filling(level, board)
   }
 }
+
+pub proof fn reached_are_states(level: Level, rows: Int) {
+  claim every state in reached(level, rows) { 0 <= state < states_of(level, rows - 1) }
+
+  prove every state in reached(level, rows - 1) {
+    every next in successors(level, rows - 1, state) { 0 <= next < states_of(level, rows - 1) }
+  } by {
+    row_starts_are_in_range(level, rows - 1, state, level.width)
+  }
+}
