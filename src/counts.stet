@@ -138,17 +138,53 @@ pub fn Totals.into_counts(take self) -> Counts {
 }
 
 // How many places a long multiplication of these counts by the other table's has.
-pub fn Counts.product_places(self, other: Counts) -> Int { @planes.size + other.planes.size - 1 }
+pub fn Counts.product_places(self, other: Counts) -> Int {
+  claim every state in 0..@size { @high_product(other, result, state) == 0 }
 
-// For each state, works out one place of that multiplication, without carrying.
-pub fn Counts.products_at(self, place: Int, other: Counts, edit products: List<i128>) {
+  @planes.size + other.planes.size - 1
+}
+
+// One place of that multiplication, without carrying.
+pub spec fn Counts.product_at(self, other: Counts, place: Int, state: Int) -> Int {
+  claim result >= 0
+
+  digit_products(self, other, @planes.size, place, state)
+}
+
+// The number that its places make, from this one up.
+pub spec fn Counts.high_product(self, other: Counts, place: Int, state: Int) -> Int {
+  decreases @planes.size + other.planes.size - place
+
+  if place >= @planes.size + other.planes.size - 1 { return 0 }
+  @product_at(other, place, state) + 0x1_0000_0000 * @high_product(other, place + 1, state)
+}
+
+// For each state, works out one place of that multiplication.
+pub fn Counts.products_at(self, place: Size, other: Counts, edit products: List<i128>) {
   require other.size == @size
+  claim products.size == @size
+    and every state, product in products { product == @product_at(other, place, state) }
 
   products.clear()
   products.grow_to(@size, 0)
-  for k in max(0, place - other.planes.size + 1)..min(place + 1, @planes.size) {
+  end = min(place + 1, @planes.size)
+  for k in max(0, place - other.planes.size + 1)..end {
+    invariant every state, product in products {
+      product == digit_products(self, other, k, place, state)
+    }
+
     ours = @planes[k]
     theirs = other.planes[place - k]
-    for state in 0..@size { products[state] += u64(ours[state]) * u64(theirs[state]) }
+    for state in 0..@size {
+      invariant every each, product in products {
+        product == digit_products(self, other, if each < state { k + 1 } else { k }, place, each)
+      }
+
+      products[state] += u64(ours[state]) * u64(theirs[state])
+    }
+  }
+
+  prove every state, product in products { product == @product_at(other, place, state) } by {
+    high_digits_add_nothing(self, other, @planes.size, place, state)
   }
 }
