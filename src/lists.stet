@@ -110,3 +110,40 @@ pub proof fn count_in_pieces<T: Exact>(
     count_in_pieces(items[..items.size - 1], piece, count, value)
   }
 }
+
+pub proof fn matches_in_pieces<T: Exact, U: Exact>(
+  items: [T],
+  piece: fn(T) -> List<U>,
+  count: fn(T) -> Int,
+  matches: fn(U) -> Bool,
+) {
+  require every item in items { count(item) == piece(item).count(matches) }
+  claim items.sum(count) == items.flat_map(piece).count(matches)
+
+  if items.size > 0 {
+    matches_in_pieces(items[..items.size - 1], piece, count, matches)
+  }
+}
+
+// Adds up the terms of the items that are in `0..end`.
+pub spec fn sum_below(items: [Int], end: Int, term: fn(Int) -> Int) -> Int {
+  claim if end <= 0 { result == 0 }
+
+  last = items.last() else return 0
+  sum_below(items[..items.size - 1], end, term) + if 0 <= last < end { term(last) } else { 0 }
+}
+
+pub proof fn sum_below_grows(items: [Int], end: Int, term: fn(Int) -> Int) {
+  require end >= 0
+  claim sum_below(items, end + 1, term)
+    == sum_below(items, end, term) + items.count_of(end) * term(end)
+
+  if items.size > 0 { sum_below_grows(items[..items.size - 1], end, term) }
+}
+
+pub proof fn sum_below_is_whole(items: [Int], end: Int, term: fn(Int) -> Int) {
+  require every item in items { 0 <= item < end }
+  claim sum_below(items, end, term) == items.sum(term)
+
+  if items.size > 0 { sum_below_is_whole(items[..items.size - 1], end, term) }
+}
