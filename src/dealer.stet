@@ -29,6 +29,14 @@ pub fn deal(level: Level, fillings: Fillings, max_attempts: Int, edit rng: Rng) 
     }
   }
 
+  // It deals the first playable board that it draws, as it was drawn, so it favors none of them.
+  claim if result is some(dealt) { last draw returned board and board == dealt.board }
+  claim before draw(_, _, _) {
+    every draw(_, _, _) returned board {
+      every move: Move { not is_legal(level, board, move) }
+    }
+  }
+
   for _ in 0..max_attempts {
     board = draw(level, fillings, edit rng)
     if moves.find(level, board) is some(move) { return Deal { board, move } }

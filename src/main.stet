@@ -9,7 +9,7 @@ import ./levels { Level }
 import ./odds
 import ./plans { Keeping, Plan }
 import ./report
-import ./rules { lists_fillings }
+import ./rules { Board, fills, is_quiet, lists_fillings }
 import ./sweep
 
 claim never uses Stdout except [print, cli.read, cli.report]
@@ -83,6 +83,10 @@ fn print(text: Str) {
   }
 }
 
+spec fn has_no_filling(level: Level) -> Bool {
+  every board: Board { not (fills(board, level) and is_quiet(board)) }
+}
+
 fn no_filling() -> Failure {
   Failure { exit: :no_filling, message: "every way to fill this level has a ready-made line" }
 }
@@ -107,6 +111,18 @@ fn print_count(level: Level, max_megabytes: Int) {
 }
 
 fn print_odds(level: Level, options: OddsOptions, max_megabytes: Int) {
+  claim before report.odds_text(drawn, found, is_exact) {
+    drawn == level
+      and is_exact == options.exact
+      and last plan_sweep returned plan
+      and lists_fillings(plan.boards(), level)
+      and odds.are_exact(found, plan)
+  }
+
+  claim before print(text) { last report.odds_text returned written and text == written }
+  claim if succeeds { print.calls.size == 1 and print never failed }
+  claim if fails Failure { exit: :no_filling, .. } { has_no_filling(level) }
+
   found = odds.of(plan_sweep(level, :every_row_and_tally, max_megabytes))
   if found.fillings.is_zero() { fail no_filling() }
   print(report.odds_text(level, found, options.exact))
@@ -125,6 +141,10 @@ fn print_deals(level: Level, options: DealOptions, max_megabytes: Int) {
 
   claim before dealer.deal(_, _, attempts, _) { attempts == options.attempts }
   claim if succeeds { print.calls.size == options.boards and print never failed }
+
+  // Running out of attempts is never reported as there being no board.
+  claim if fails Failure { exit: :no_filling, .. } { has_no_filling(level) }
+  claim (fails Failure { exit: :gave_up, .. }) == dealer.deal returned none
 
   fillings = Fillings(plan_sweep(level, :every_row, max_megabytes))
   if fillings.count().is_zero() { fail no_filling() }

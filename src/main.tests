@@ -48,6 +48,35 @@ test "prints the odds of each color in each cell" with scenarios {
   })
 }
 
+test "prints the model's tallies for a generated level" (sketch: Sketch) with scenarios {
+  sample = sketch.sample()
+  fillings = sample.fillings()
+  var expected = "Fillings with no line: {fillings.size}\n"
+  for color in sample.colors.bytes {
+    expected.add("\nFillings with {Char(color)}:\n")
+    for y, row in sample.rows {
+      for x, cell in row {
+        expected.add(
+          if cell == '#' { " #" } else { " {fillings.count(board => board[y][x] == color)}" }
+        )
+      }
+
+      expected.add("\n")
+    }
+  }
+
+  with_tool(() => {
+    printed = run_command("odds - --exact", input: sample.text())
+    if fillings.is_empty() {
+      expect (printed.exit_code, printed.stdout) == (3, "")
+    } else {
+      expect (printed.exit_code, unpadded(printed.stdout)) == (0, unpadded(expected))
+    }
+  })
+}
+
+fn unpadded(text: Str) -> List<Text> { text.lines().map(line => line.words().list().join(" ")) }
+
 // Checks a printed board and its move against the model.
 fn expect_playable(sample: Sample, fillings: [model.Drawing], printed: Str) {
   lines = printed.lines()

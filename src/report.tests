@@ -9,6 +9,9 @@ test percent_of {
   2, 3               => "66.7"
   1, 4               => "25.0"
   1, 16              => "6.2"
+  3, 16              => "18.8"
+  1, 2000            => "<0.1"
+  1999, 2000         => ">99.9"
   1, 1000            => "0.1"
   1, 1_000_000       => "<0.1"
   999_999, 1_000_000 => ">99.9"
