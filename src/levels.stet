@@ -64,11 +64,48 @@ pub table Problem | message: Str {
 
 pub data ParseError { line_number: Int, problem: Problem }
 
+spec fn symbol_of(cell: Cell, palette: Palette) -> u8? {
+  match cell {
+    :hole => '#'
+    :open => '.'
+    :fixed(color) => palette.get(color)
+  }
+}
+
+spec fn draws(line: [u8], row: [Cell], palette: Palette) -> Bool {
+  line.size == row.size and every column, cell in row { symbol_of(cell, palette) == line[column] }
+}
+
+spec fn without_blanks(lines: [Str]) -> List<Str> {
+  lines.filter(line => not line.trim().is_empty())
+}
+
+spec fn names(line: Str, palette: Palette) -> Bool {
+  line.word_list().size == 2 and line.word_list()[1] == palette
+}
+
+// The first line names the palette, and each one after it draws a row.
+spec fn describe(lines: [Str], palette: Palette, rows: [List<Cell>]) -> Bool {
+  lines.size == rows.size + 1
+    and names(lines[0].trim(), palette)
+    and every at, row in rows { draws(lines[at + 1].trim(), row, palette) }
+}
+
 // Reads a line such as "colors RGB", and then a line for each row. Skips blank lines.
 pub fn parse(text: Str) -> Level {
+  claim if succeeds {
+    describe(without_blanks(text.trim_prefix("\u{feff}").lines()), result.palette, result.rows)
+  }
+
   var palette: Palette? = none, rows = List<List<Cell>>()
   lines = text.trim_prefix("\u{feff}").lines()
   for index, padded in lines {
+    invariant if palette is some(letters) {
+      describe(without_blanks(lines[..index]), letters, rows)
+    } else {
+      without_blanks(lines[..index]).size == 0 and rows.size == 0
+    }
+
     line = padded.trim()
     if line.is_empty() { continue }
 
@@ -92,13 +129,19 @@ pub fn parse(text: Str) -> Level {
 }
 
 fn parse_palette(line: Str) -> Palette {
+  claim if succeeds { names(line, result) }
+
   ["colors", word] = line.words().list() else fail Problem.no_palette
   Palette.of(copy word.bytes) else fail Problem.bad_palette
 }
 
 fn parse_row(line: Str, palette: Palette) -> List<Cell> {
+  claim if succeeds { draws(line, result, palette) }
+
   var row = List<Cell>()
-  for symbol in line.bytes {
+  for column, symbol in line.bytes {
+    invariant draws(line.bytes[..column], row, palette)
+
     row.push(match symbol {
       '#' => :hole
       '.' => :open
