@@ -104,8 +104,6 @@ pub fn Totals.add_place(edit self, sums: [u64]) {
       digits[done] + 0x1_0000_0000 * @carries[done] == sums[done] + (old @carries)[done]
     }
 
-    invariant every left in state..@size { @carries[left] == (old @carries)[left] }
-
     sum = sums[state] + @carries[state]
     digits[state] = u32.wrap(sum)
     @carries[state] = u32(sum >> digit_bits)
@@ -117,7 +115,6 @@ pub fn Totals.add_place(edit self, sums: [u64]) {
     @value(state) == (old self).value(state) + big.place_value(place) * sums[state]
   } by {
     low_digits_stay(old @planes, @planes, place, state)
-    carried(place, @planes[place][state], @carries[state], sums[state], (old @carries)[state])
   }
 }
 
@@ -125,14 +122,8 @@ pub fn Totals.into_counts(take self) -> Counts {
   claim result.size == old @size
   claim every state in 0..result.size { result.value(state) == (old self).value(state) }
 
-  spec totals = self
   var planes = take @planes
   if @carries.any(carry => carry != 0) { planes.push(take @carries) }
-  prove every state in 0..totals.size {
-    low_value(planes, planes.size, state) == totals.value(state)
-  } by {
-    low_digits_stay(totals.planes, planes, totals.planes.size, state)
-  }
 
   Counts { size: @size, planes }
 }
@@ -175,16 +166,6 @@ pub fn Counts.products_at(self, place: Size, other: Counts, edit products: List<
 
     ours = @planes[k]
     theirs = other.planes[place - k]
-    for state in 0..@size {
-      invariant every each, product in products {
-        product == digit_products(self, other, if each < state { k + 1 } else { k }, place, each)
-      }
-
-      products[state] += u64(ours[state]) * u64(theirs[state])
-    }
-  }
-
-  prove every state, product in products { product == @product_at(other, place, state) } by {
-    high_digits_add_nothing(self, other, @planes.size, place, state)
+    for state in 0..@size { products[state] += u64(ours[state]) * u64(theirs[state]) }
   }
 }

@@ -54,9 +54,7 @@ fn draw(level: Level, fillings: Fillings, edit rng: Rng) -> Board {
   claim before random_below(limit, _) { limit.value() == fillings.boards().size }
   claim every random_below(_, _) returned number { fillings.boards().get(number.value()) == result }
 
-  board = fillings.at(random_below(fillings.count(), edit rng))
-  prove fillings.boards().count_of(board) > 0
-  board
+  fillings.at(random_below(fillings.count(), edit rng))
 }
 
 // Draws again if the number is too large, since taking a remainder would favor the small ones.

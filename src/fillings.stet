@@ -2,13 +2,11 @@
 import big
 import ./counts { Counts }
 import ./levels { Level, Tile }
-import ./listing {
-  ends_line, endings, extensions, options_at, row_starts, successors, tiles_in, topped,
-}
+import ./listing { endings, extensions, options_at, row_starts, successors, tiles_in, topped }
 import ./lists
 import ./plans { Plan, is_narrow }
 import ./rules { Board, is_line }
-import ./states { last_mark, mark_in, radix_of, span, states_of }
+import ./states { last_mark, mark_in, radix_of, span }
 import ./sweep { has_finishes }
 import ./window { Mark, Placement }
 
@@ -65,7 +63,6 @@ fn rows_at(level: Level, finishes: [Counts], number: big.Nat) -> List<List<Tile>
   var rest = copy number, rows = List<List<Tile>>(), above = window.marks_in(level, -1, 0)
   var state: Size = 0
   for row in 0..level.height() {
-    invariant rows.size == row and are_marks_in(level, row - 1, state, above)
     invariant rest.value() < endings(level, row, state).size
     invariant endings(level, 0, 0)[number.value()]
       == rows + endings(level, row, state)[rest.value()]
@@ -76,7 +73,6 @@ fn rows_at(level: Level, finishes: [Counts], number: big.Nat) -> List<List<Tile>
     state = pick(candidates(level, row, above, proof_only(state)), finishes[row + 1], edit rest)
     proof share_has_the_ending(level, row, finishes[row + 1], before, unpicked, state, rest.value())
     above = window.marks_in(level, row, state)
-    prove above.map(mark => mark.tile) == tiles_in(level, row, state)
     rows.push(above.map(mark => mark.tile))
   }
 
@@ -86,7 +82,8 @@ fn rows_at(level: Level, finishes: [Counts], number: big.Nat) -> List<List<Tile>
 // The start of a row, as the digits of a state, with its last two tiles.
 data Candidate { state: u32, second_last: Tile, last: Tile }
 
-// Lists the ways to fill a row that make no line with the rows above.
+// Lists the ways to fill a row that make no line with the rows above. `before` is the state that
+// has the marks in `above`.
 fn candidates(level: Level, row: Int, above: [Mark], before: ProofOnly<Size>) -> List<Candidate> {
   proved require is_narrow(level)
     and 0 <= row < level.rows.size
@@ -138,9 +135,7 @@ inline fn Candidate.extend(
   claim longer == old longer + extended(self, placements, radix)
   claim never panics
 
-  for at, placement in placements {
-    invariant longer == old longer + extended(self, placements[..at], radix)
-
+  for placement in placements {
     if is_line(@second_last, @last, placement.tile) { continue }
     state = u32(Int(@state) * radix + placement.digit)
     longer.push(Candidate { state, second_last: @last, last: placement.tile })
@@ -158,7 +153,6 @@ fn pick(candidates: [Candidate], finishes: Counts, edit number: big.Nat) -> Size
     invariant (old number).value()
       == finishes.total(finishes.places(), states_in(candidates)[..at]) + number.value()
 
-    prove states_in(candidates)[at] == candidate.state
     number = number.checked_sub(finishes.get(candidate.state)) else return candidate.state
   }
 

@@ -139,9 +139,7 @@ fn parse_row(line: Str, palette: Palette) -> List<Cell> {
   claim if succeeds { draws(line, result, palette) }
 
   var row = List<Cell>()
-  for column, symbol in line.bytes {
-    invariant draws(line.bytes[..column], row, palette)
-
+  for symbol in line.bytes {
     row.push(match symbol {
       '#' => :hole
       '.' => :open

@@ -2,7 +2,7 @@
 // The count, the odds and the numbering are all claimed of this list. None of this is built.
 import ./levels { Level, Tile }
 import ./lists
-import ./rules { Board, fills, is_quiet, line_starts_at, lists_fillings, match_up, tile_at }
+import ./rules { Board, fills, is_quiet, lists_fillings, match_up, tile_at }
 import ./states {
   digits_below, follows, is_choice, is_mark, last_mark, leading, mark_in, marks_of, may_hold,
   radix_of, span, states_of,

@@ -25,13 +25,6 @@ pub proof fn single_item_has_one_position<T: Exact>(items: [T], first: Int, seco
   require 0 <= first < items.size, 0 <= second < items.size
   require identical(items[first], items[second]), items.count_of(items[first]) <= 1
   claim first == second
-
-  if first != second {
-    cut = max(first, second)
-    count_of_concat(items[..cut], items[cut..], items[first])
-    prove items[..cut].count_of(items[..cut][min(first, second)]) > 0
-    prove items[cut..].count_of(items[cut..][0]) > 0
-  }
 }
 
 pub proof fn sum_of_pieces<T: Exact, U: Exact>(
@@ -84,17 +77,7 @@ pub proof fn item_of_a_piece<T: Exact, U: Exact>(
 pub proof fn matches_either_way(first: [Int], second: [Int]) {
   claim first.sum(item => second.count_of(item)) == second.sum(item => first.count_of(item))
 
-  if first.size > 0 {
-    matches_either_way(first[..first.size - 1], second)
-    matches_of_one_more(first[..first.size - 1], first[first.size - 1], second)
-  }
-}
-
-proof fn matches_of_one_more(first: [Int], last: Int, second: [Int]) {
-  claim second.sum(item => (first + [last]).count_of(item))
-    == second.sum(item => first.count_of(item)) + second.count_of(last)
-
-  if second.size > 0 { matches_of_one_more(first, last, second[..second.size - 1]) }
+  if first.size > 0 { matches_either_way(first[..first.size - 1], second) }
 }
 
 pub proof fn count_in_pieces<T: Exact>(

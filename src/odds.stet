@@ -32,6 +32,7 @@ spec fn tallies_row(tallies: [Tally], level: Level, boards: [Board], row: Int) -
   }
 }
 
+// There's a tally for each cell as the designer drew it, and each counts the plan's boards.
 pub spec fn are_exact(odds: Odds, plan: Plan) -> Bool {
   (height, width) = if plan.is_transposed {
     (plan.level.width, plan.level.rows.size)
@@ -54,9 +55,6 @@ pub fn of(plan: Plan) -> Odds {
   var starts = Counts.ones(1), rows = List<List<Tally>>()
   for row in 0..level.height() {
     invariant has_starts(starts, level, row) and rows.size == row
-    invariant every done, tallies in rows {
-      tallies.size == level.width and tallies_row(tallies, level, fillings_of(level), done)
-    }
 
     starts = sweep.forward_over_row(level, row, starts)
     rows.push(tally_row(level, row, starts, finishes[row + 1]))
@@ -86,6 +84,7 @@ fn tally_row(level: Level, row: Int, starts: Counts, finishes: Counts) -> List<T
   places = starts.product_places(finishes)
   proof tallies_start_at_zero(level, row, tallies, high_products(starts, finishes, max(places, 0)))
   for place in reverse 0..places {
+    // So far, the tallies are right for the places of the products that have been added.
     invariant are_shares(tallies, level, row, high_products(starts, finishes, place))
 
     spec higher = tallies
@@ -125,13 +124,7 @@ fn add_place(
   }
 
   for column in reverse 0..level.width {
-    invariant weights.size == span(level, row, 0, column)
-      and every weight in weights { weight >= 0 }
-    invariant every left in 0..column { tallies[left] == (old tallies)[left] }
-    invariant every done in column..level.width {
-      gains(level, row, done, (old tallies)[done], tallies[done], exact(old weights))
-    }
-
+    // Folding a cell away leaves the colors of the cells before it with the same weights.
     invariant have_same_shares(level, row, column, exact(weights), exact(old weights))
 
     spec unfolded = exact(weights)
@@ -159,18 +152,10 @@ fn add_digits(marks: [Mark], by_digit: [i128], edit tally: Tally) {
         + marked_weight(marks, exact(by_digit), color, marks.size)
   }
 
-  prove big.power(2, counts.digit_bits) == 0x1_0000_0000 by {
-    big.power_of_two_is_shift(counts.digit_bits)
-  }
+  prove big.power(2, counts.digit_bits) == 0x1_0000_0000
 
   for edit total in tally { total = total.shl(counts.digit_bits) }
   for digit, mark in marks {
-    invariant every color, count in tally {
-      count.value()
-        == 0x1_0000_0000 * (old tally)[color].value()
-          + marked_weight(marks, exact(by_digit), color, digit)
-    }
-
     color = mark.tile else continue
     tally[color] = tally[color].add(big.Integer.from_i128(by_digit[digit]).magnitude)
   }
@@ -199,14 +184,8 @@ fn fold_last_digit(edit weights: List<i128>, radix: Size) -> List<i128> {
     var sum: i128 = 0
     for digit in 0..radix {
       invariant sum >= 0 and sum == run_sum(unfolded, merged * radix, digit)
-      invariant every each, total in by_digit {
-        total >= 0
-          and total
-            == stride_sum(unfolded, each, radix, if each < digit { merged + 1 } else { merged })
-      }
 
       weight = weights[merged * radix + digit]
-      prove weight == weight_at(unfolded, merged * radix + digit)
       by_digit[digit] += weight
       sum += weight
     }

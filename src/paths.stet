@@ -115,8 +115,6 @@ pub proof fn neighbors_are_states(step: Step, middles: Int, state: Int) {
     last = middles - 1
     neighbors_are_states(step, last, state)
     (before, after) = (last * step.shift_before, last * step.shift_after)
-    prove 0 <= before <= (step.middles - 1) * step.shift_before
-      and 0 <= after <= (step.middles - 1) * step.shift_after
     links_are_below(step.links, state - before, step.size_before - before, step.size_after - after)
     links_are_below(step.links, state - after, step.size_before - before, step.size_after - after)
   }

@@ -2,8 +2,8 @@
 import ./counts
 import ./levels { Level }
 import ./listing { fillings_of, is_grid }
-import ./rules { Board, fills, is_quiet, line_starts_at, lists_fillings, tile_at }
-import ./states { kept_size, states_of, window_size, window_slides }
+import ./rules { Board, fills, is_quiet, lists_fillings, tile_at }
+import ./states { states_of, window_size, window_slides }
 import ./window
 
 part proofs/plans
@@ -43,6 +43,7 @@ pub type TooLarge = too_wide | needs_megabytes(i128)
 // `Totals.add_place` needs fewer terms than this. So many states would take over 100 GB anyway.
 const max_states = (1 << counts.digit_bits) - 1
 
+// Every row's states fit in 32 bits.
 pub spec fn is_narrow(level: Level) -> Bool {
   every row in 0..level.rows.size { states_of(level, row) <= max_states }
 }
@@ -58,10 +59,6 @@ pub fn choose(level: Level, keeping: Keeping, max_megabytes: Int) -> Plan {
 
   var best: (Plan, i128)? = none
   for is_transposed in [false, true] {
-    invariant if best is some((plan, _)) {
-      lists_fillings(plan.boards(), level) and is_narrow(plan.level)
-    }
-
     turned = if is_transposed { level.transposed() } else { copy level }
     proof plan_lists_fillings(Plan { level: turned, is_transposed }, level)
     bytes = bytes_needed(turned, keeping) else continue

@@ -54,13 +54,7 @@ proof fn rows_are_told_apart(level: Level, first: [List<Tile>], second: [List<Ti
       == first[0].map(tile => symbol(level, tile)) + "\n" + drawing(level, first[1..])
     prove drawing(level, second)
       == second[0].map(tile => symbol(level, tile)) + "\n" + drawing(level, second[1..])
-    prove drawing(level, first)[level.width + 1..] == drawing(level, first[1..])
-    prove drawing(level, second)[level.width + 1..] == drawing(level, second[1..])
     rows_are_told_apart(level, first[1..], second[1..])
-    prove every column in 0..level.width { first[0][column] == second[0][column] } by {
-      prove drawing(level, first)[column] == symbol(level, first[0][column])
-      prove drawing(level, second)[column] == symbol(level, second[0][column])
-    }
   }
 }
 

@@ -1,6 +1,5 @@
 // What the window's states mean, in terms for claims to use. None of this is built.
-import ./levels { Cell, Color, Level, Tile }
-import ./rules { match_up }
+import ./levels { Cell, Level, Tile }
 import ./window { Mark }
 
 spec fn cell_at(level: Level, row: Int, column: Int) -> Cell {
@@ -182,19 +181,7 @@ pub proof fn state_splits(level: Level, row: Int, state: Int, column: Int) {
   if column < level.width {
     state_splits(level, row, state, column + 1)
     span_splits(level, row, column, level.width)
-    digit_moves(
-      leading(level, row, state, column + 1),
-      radix_of(level, row, column),
-      span(level, row, column + 1, level.width),
-      trailing(level, row, state, column + 1),
-    )
   }
-}
-
-proof fn digit_moves(high: Int, radix: Int, size: Int, low: Int) {
-  require high >= 0, radix >= 1, 0 <= low < size
-  claim high * size == high / radix * (radix * size) + high % radix * size
-  claim 0 <= high % radix * size + low < radix * size
 }
 
 // A number is one of a row's states just if it has no digits before the first column.
@@ -208,11 +195,6 @@ pub proof fn state_is_in_range(level: Level, row: Int, state: Int) {
 pub proof fn span_ends_with_recent(level: Level, row: Int, column: Int) {
   claim span(level, row, 0, column)
     == span(level, row, 0, column - 2) * recent_size(level, row, column)
-
-  prove span(level, row, 0, column)
-    == span(level, row, 0, column - 1) * radix_of(level, row, column - 1)
-  prove span(level, row, 0, column - 1)
-    == span(level, row, 0, column - 2) * radix_of(level, row, column - 2)
 }
 
 pub proof fn window_slides(level: Level, row: Int, column: Int) {

@@ -27,6 +27,7 @@ pub fn count(level: Level) -> big.Nat {
 
   var ways = ways_after_last_row(level)
   for row in reverse 0..level.height() {
+    // The table counts the ways to fill the rows that have been swept, given the state above them.
     invariant has_finishes(ways, level, row)
 
     ways = back_over_row(level, row, ways)
@@ -147,7 +148,6 @@ fn sum_backward(steps: [Step], edit words: List<u64>, edit spare: List<u64>) {
   }
 
   for at, step in reverse steps {
-    invariant words.size == size_at(steps, at)
     invariant every state in 0..size_at(steps, 0) {
       total_at(words, advanced(steps, at, [state]))
         == total_at(old words, advanced(steps, steps.size, [state]))
@@ -173,9 +173,6 @@ fn sum_forward(steps: [Step], edit words: List<u64>, edit spare: List<u64>) {
   }
 
   for at, step in steps {
-    invariant words.size == size_at(steps, at)
-    invariant every state, word in words { word == total_at(old words, origins(steps, at, state)) }
-
     step.sum_forward(words, edit spare)
     prove every state, word in spare {
       word == total_at(old words, origins(steps, at + 1, state))

@@ -6,13 +6,13 @@
 import ./levels { Level, Tile }
 import ./listing { ends_line, extension, extensions, options_at, row_starts, successors }
 import ./paths {
-  advanced, shifted, is_chain, is_closed, size_at, linked_from, linked_to, sources, targets,
+  advanced, is_chain, is_closed, linked_from, linked_to, shifted, size_at, sources, targets,
   total_at,
 }
 import ./rules { is_line }
 import ./states {
-  choices_of, digits_below, follows, last_mark, leading, mark_in, marks_for, marks_of, may_hold,
-  kept_size, middle_size, radix_of, recent_size, span, states_of, trailing, window_size,
+  choices_of, digits_below, follows, kept_size, last_mark, leading, mark_in, marks_for, marks_of,
+  may_hold, middle_size, radix_of, recent_size, span, states_of, trailing, window_size,
 }
 
 part proofs/window
@@ -103,11 +103,7 @@ pub fn state_count(level: Level, row: Int) -> Size {
   claim result == states_of(level, row)
 
   var count = 1
-  for column in 0..level.width {
-    invariant count == span(level, row, 0, column)
-
-    count *= marks(level, row, column).size
-  }
+  for column in 0..level.width { count *= marks(level, row, column).size }
 
   count
 }
@@ -276,8 +272,6 @@ pub fn Step.sum_backward(self, after: [u64], edit before: List<u64>) {
   before.clear()
   before.grow_to(@size_before, 0)
   for middle in 0..@middles {
-    invariant every state, sum in before { sum == total_at(after, targets(self, middle, state)) }
-
     spec earlier = before
     edit sums = before[middle * @shift_before..]
     terms = after[middle * @shift_after..]
@@ -309,8 +303,6 @@ pub fn Step.sum_forward(self, before: [u64], edit after: List<u64>) {
   after.clear()
   after.grow_to(@size_after, 0)
   for middle in 0..@middles {
-    invariant every state, sum in after { sum == total_at(before, sources(self, middle, state)) }
-
     spec earlier = after
     edit sums = after[middle * @shift_after..]
     terms = before[middle * @shift_before..]

@@ -11,11 +11,6 @@ proof fn limbs_are_pairs_of_digits(limbs: [u64], planes: [List<u32>], state: Int
     last = limbs.size - 1
     limbs_are_pairs_of_digits(limbs[..last], planes, state)
     big.value_after_push(limbs[..last], limbs[last])
-    prove limbs[..last] + [limbs[last]] == limbs
-    prove big.place_value(2 * last + 1) == 0x1_0000_0000 * big.place_value(2 * last)
-    prove low_value(planes, 2 * last + 1, state)
-      == low_value(planes, 2 * last, state)
-        + big.place_value(2 * last) * digit_at(planes, 2 * last, state)
   }
 }
 
@@ -26,12 +21,6 @@ proof fn low_digits_stay(planes: [List<u32>], more: [List<u32>], places: Int, st
   if places > 0 { low_digits_stay(planes, more, places - 1, state) }
 }
 
-proof fn carried(place: Int, digit: Int, carry_out: Int, sum: Int, carry_in: Int) {
-  require place >= 0, digit + 0x1_0000_0000 * carry_out == sum + carry_in
-  claim big.place_value(place) * digit + big.place_value(place + 1) * carry_out
-    == big.place_value(place) * sum + big.place_value(place) * carry_in
-}
-
 pub proof fn total_gains_a_place(table: Counts, place: Int, digits: [u64], states: [Int]) {
   require place >= 0, table.has_digits(place, digits)
   claim table.total(place + 1, states)
@@ -39,9 +28,7 @@ pub proof fn total_gains_a_place(table: Counts, place: Int, digits: [u64], state
       + big.place_value(place) * states.sum(state => word_at(digits, state))
 
   if states.size > 0 {
-    last = states[states.size - 1]
     total_gains_a_place(table, place, digits, states[..states.size - 1])
-    prove word_at(digits, last) == digit_at(table.planes, place, last)
   }
 }
 
@@ -54,21 +41,6 @@ spec fn digit_products(ours: Counts, theirs: Counts, digits: Int, place: Int, st
   last = digits - 1
   digit_products(ours, theirs, last, place, state)
     + digit_at(ours.planes, last, state) * digit_at(theirs.planes, place - last, state)
-}
-
-proof fn high_digits_add_nothing(
-  ours: Counts,
-  theirs: Counts,
-  digits: Int,
-  place: Int,
-  state: Int,
-) {
-  claim digit_products(ours, theirs, digits, place, state)
-    == digit_products(ours, theirs, min(place + 1, digits), place, state)
-
-  if digits > max(0, place + 1) {
-    high_digits_add_nothing(ours, theirs, digits - 1, place, state)
-  }
 }
 
 // What they add to its lowest places.

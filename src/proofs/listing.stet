@@ -182,14 +182,7 @@ proof fn digits_read_back(level: Level, board: Board, row: Int, column: Int) {
   claim leading(level, row, digits_on(level, board, row, level.width), column)
     == digits_on(level, board, row, column)
 
-  if column < level.width {
-    digits_read_back(level, board, row, column + 1)
-    index_splits(
-      digits_on(level, board, row, column),
-      digit_on(level, board, row, column),
-      radix_of(level, row, column),
-    )
-  }
+  if column < level.width { digits_read_back(level, board, row, column + 1) }
 }
 
 proof fn mark_reads_back(level: Level, board: Board, row: Int, column: Int) {
@@ -216,7 +209,6 @@ proof fn only_one_state_remembers(level: Level, board: Board, row: Int, state: I
   if column > 0 {
     last = column - 1
     only_one_state_remembers(level, board, row, state, last)
-    prove mark_in(level, row, state, last) == mark_on(level, board, row, last)
     lists.single_item_has_one_position(
       marks_of(level, row, last),
       leading(level, row, state, column) % radix_of(level, row, last),
@@ -227,8 +219,6 @@ proof fn only_one_state_remembers(level: Level, board: Board, row: Int, state: I
 
 proof fn state_holds_a_mark(level: Level, row: Int, state: Int, column: Int) {
   claim is_mark(level, row, column, mark_in(level, row, state, column))
-
-  prove marks_of(level, row, column).count_of(mark_in(level, row, state, column)) > 0
 }
 
 // Third, that those states follow one another just if the board is a filling.
@@ -259,10 +249,6 @@ proof fn good_cells_agree(
   claim agree_at(level, row, state, next, column) == is_good_cell(level, board, row, column)
 
   state_holds_a_mark(level, row, next, column)
-  prove mark_in(level, row - 1, state, column) == mark_on(level, board, row - 1, column)
-  prove mark_in(level, row, next, column) == mark_on(level, board, row, column)
-  prove mark_in(level, row, next, column - 1).tile == tile_at(board, row, column - 1)
-  prove mark_in(level, row, next, column - 2).tile == tile_at(board, row, column - 2)
 }
 
 proof fn successor_is_good(level: Level, board: Board, row: Int, state: Int, next: Int) {
@@ -275,12 +261,6 @@ proof fn successor_is_good(level: Level, board: Board, row: Int, state: Int, nex
   row_starts_are_in_range(level, row, state, level.width)
   states.state_is_in_range(level, row, next)
   row_start_is_listed(level, row, state, next, level.width)
-  prove every column in 0..level.width {
-    mark_in(level, row, next, column) == mark_on(level, board, row, column)
-  } by {
-    prove agree_at(level, row, state, next, column)
-    prove tiles_in(level, row, next)[column] == tile_at(board, row, column)
-  }
 
   only_one_state_remembers(level, board, row, next, level.width)
   prove every column in 0..level.width { is_good_cell(level, board, row, column) } by {
@@ -299,14 +279,11 @@ proof fn good_row_is_a_successor(level: Level, board: Board, row: Int, state: In
   prove every column in 0..level.width {
     mark_in(level, row, next, column) == mark_on(level, board, row, column)
   } by {
-    prove is_good_cell(level, board, row, column)
     state_holds_a_mark(level, row - 1, state, column)
     mark_reads_back(level, board, row, column)
   }
 
-  prove every column in 0..level.width { agree_at(level, row, state, next, column) } by {
-    good_cells_agree(level, board, row, state, next, column)
-  }
+  prove every column in 0..level.width { agree_at(level, row, state, next, column) }
 
   digits_read_back(level, board, row, 0)
   row_start_is_listed(level, row, state, next, level.width)
@@ -317,11 +294,7 @@ proof fn count_in_topped(top: [Tile], rests: [List<List<Tile>>], rows: [List<Til
   claim topped(top, rests).count_of(rows)
     == if top == rows[0] { rests.count_of(rows[1..]) } else { 0 }
 
-  if rests.size > 0 {
-    count_in_topped(top, rests[..rests.size - 1], rows)
-    prove ([top] + rests[rests.size - 1] == rows)
-      == (top == rows[0] and rests[rests.size - 1] == rows[1..])
-  }
+  if rests.size > 0 { count_in_topped(top, rests[..rests.size - 1], rows) }
 }
 
 proof fn ending_is_listed(level: Level, board: Board, row: Int, state: Int) {
@@ -345,7 +318,6 @@ proof fn ending_is_listed(level: Level, board: Board, row: Int, state: Int) {
             .count_of(board.rows[row..])
           == 0
     } by {
-      count_in_topped(tiles_in(level, row, next), endings(level, row + 1, next), board.rows[row..])
       if tiles_in(level, row, next) == board.rows[row] {
         successor_is_good(level, board, row, state, next)
       }
@@ -361,10 +333,8 @@ proof fn ending_is_listed(level: Level, board: Board, row: Int, state: Int) {
       good_row_is_a_successor(level, board, row, state)
       ending_is_listed(level, board, row + 1, key)
       count_in_topped(tiles_in(level, row, key), endings(level, row + 1, key), board.rows[row..])
-      prove board.rows[row..][1..] == board.rows[row + 1..]
     } else {
       row_starts_are_in_range(level, row, state, level.width)
-      prove successors(level, row, state).count_of(key) == 0
     }
   }
 }
@@ -391,28 +361,6 @@ proof fn good_rows_make_a_filling(level: Level, board: Board) {
   require is_grid(board.rows, level.rows.size, level.width)
   claim (fills(board, level) and is_quiet(board))
     == every row in 0..level.rows.size { is_good_row(level, board, row) }
-
-  if fills(board, level) and is_quiet(board) {
-    prove every row in 0..level.rows.size { is_good_row(level, board, row) } by {
-      prove every column in 0..level.width { is_good_cell(level, board, row, column) } by {
-        prove not line_starts_at(board, row - 2, column)
-          and not line_starts_at(board, row, column - 2)
-      }
-    }
-  } else if every row in 0..level.rows.size { is_good_row(level, board, row) } {
-    prove every row in 0..level.rows.size {
-      every column in 0..level.width {
-        is_choice(level, row, column, board.rows[row][column])
-          and not line_starts_at(board, row, column)
-      }
-    } by {
-      prove is_good_row(level, board, row)
-        and if row + 2 < level.rows.size { is_good_row(level, board, row + 2) }
-      prove is_good_cell(level, board, row, column)
-      prove if column + 2 < level.width { is_good_cell(level, board, row, column + 2) }
-      prove if row + 2 < level.rows.size { is_good_cell(level, board, row + 2, column) }
-    }
-  }
 }
 
 proof fn count_of_boards(level: Level, grids: [List<List<Tile>>], board: Board) {

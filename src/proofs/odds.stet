@@ -150,7 +150,6 @@ proof fn folding_keeps_shares(
       == share(level, Spot { row, column: last, color }, level.width, whole, whole.size)
   }
 
-  quotient_bound(weights.size, radix, span(level, row, 0, last))
   prove every column in 0..last {
     every color in 0..level.palette.size {
       share(level, Spot { row, column, color }, last, merged, merged.size)
@@ -215,14 +214,6 @@ proof fn tallies_start_at_zero(level: Level, row: Int, tallies: [Tally], weights
   }
 
   claim are_shares(tallies, level, row, weights)
-
-  prove every column in 0..level.width {
-    every color in 0..level.palette.size {
-      share(level, Spot { row, column, color }, level.width, weights, weights.size) == 0
-    }
-  } by {
-    share_is_linear(level, Spot { row, column, color }, weights, weights, weights, weights.size)
-  }
 }
 
 proof fn tallies_gain_a_place(

@@ -12,21 +12,11 @@ spec fn is_turned(turned: Level, level: Level) -> Bool {
 proof fn flips_back(turned: Level, level: Level, board: Board) {
   require is_turned(turned, level), is_grid(board.rows, level.rows.size, level.width)
   claim flipped(turned, flipped(level, board)) == board
-
-  prove every row in 0..level.rows.size {
-    flipped(turned, flipped(level, board)).rows[row] == board.rows[row]
-  }
 }
 
 proof fn flipped_filling_fills(turned: Level, level: Level, board: Board) {
   require is_turned(turned, level), fills(board, level), is_quiet(board)
   claim fills(flipped(level, board), turned) and is_quiet(flipped(level, board))
-
-  prove every column in 0..level.width {
-    every row in 0..level.rows.size { not line_starts_at(flipped(level, board), column, row) }
-  } by {
-    prove not line_starts_at(board, row, column)
-  }
 }
 
 proof fn count_of_flipped(turned: Level, level: Level, boards: [Board], board: Board) {
@@ -42,7 +32,6 @@ proof fn count_of_flipped(turned: Level, level: Level, boards: [Board], board: B
   if boards.size > 0 {
     count_of_flipped(turned, level, boards[..boards.size - 1], board)
     flips_back(level, turned, boards[boards.size - 1])
-    if is_grid(board.rows, level.rows.size, level.width) { flips_back(turned, level, board) }
   }
 }
 
@@ -51,13 +40,10 @@ proof fn flipped_board_is_listed(turned: Level, level: Level, boards: [Board], b
   claim boards.map(each => flipped(turned, each)).count_of(board)
     == Int(fills(board, level) and is_quiet(board))
 
-  prove every each in boards { is_grid(each.rows, turned.rows.size, turned.width) } by {
-    prove boards.count_of(each) > 0
-  }
-
   count_of_flipped(turned, level, boards, board)
   other = flipped(level, board)
   if fills(board, level) and is_quiet(board) {
+    // A board is a filling just if its flip is one, which takes a step in each direction.
     flipped_filling_fills(turned, level, board)
   } else if is_grid(board.rows, level.rows.size, level.width)
       and fills(other, turned)

@@ -29,7 +29,6 @@ proof fn last_two_digits_stay(high: Int, low: Int, second: Int, last: Int) {
   claim whole >= 0 and whole % last == low % last and whole / last % second == low / last % second
 
   division_is_unique(whole, last, high * second + low / last, low % last)
-  division_is_unique(whole / last, second, high + low / last / second, low / last % second)
 }
 
 // This is why one middle's links can stand for every middle's.
@@ -72,12 +71,6 @@ proof fn only_its_own_middle(oldest: Int, rest: Int, middle: Int, middles: Int, 
   spec kept = middles * recent
   spec before = oldest * kept + rest - middle * recent
   claim before < 0 or before % kept >= recent
-
-  if middle < rest / recent {
-    division_is_unique(before, kept, oldest, rest - middle * recent)
-  } else if before >= 0 {
-    division_is_unique(before, kept, oldest - 1, kept + rest - middle * recent)
-  }
 }
 
 proof fn step_extends(
@@ -154,7 +147,6 @@ proof fn step_fills_a_cell(
   prove targets(made, made.middles, digits + upper_part(level, row, state, column))
       == extensions(level, row, column, upper * lows + digits, options) by {
     states.window_slides(level, row, column)
-    states.state_splits(level, row - 1, state, column)
     two_digits_fit(upper, span(level, row - 1, column + 1, level.width), digits, lows)
     two_digits_fit(
       trailing(level, row - 1, state, column),
@@ -172,7 +164,6 @@ proof fn step_fills_a_cell(
     states.span_ends_with_recent(level, row, column)
   }
 
-  prove upper_part(level, row, state, column + 1) == upper * lows * radix_of(level, row, column)
   extensions_shift(level, row, column, high, digits, options)
 }
 
@@ -208,7 +199,6 @@ proof fn steps_fill_the_row(level: Level, row: Int, found: [Step], state: Int, c
     == shifted(row_starts(level, row, state, column), upper_part(level, row, state, column))
 
   if column == 0 {
-    states.state_is_in_range(level, row - 1, state)
     states.state_splits(level, row - 1, state, 0)
   } else {
     steps_fill_the_row(level, row, found, state, column - 1)
