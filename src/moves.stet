@@ -57,6 +57,14 @@ pub fn find(level: Level, board: Board) -> Move? {
     every move: Move { not is_legal(level, board, move) }
   }
 
+  claim if result is some(first) {
+    every move: Move {
+      if is_legal(level, board, move) {
+        (first.row, first.column, first.other_row()) <= (move.row, move.column, move.other_row())
+      }
+    }
+  }
+
   for row in 0..level.height() {
     invariant every move: Move {
       if move.row < row { not is_legal(level, board, move) }
