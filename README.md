@@ -65,21 +65,40 @@ fixed tiles make it cheaper. These are for levels with every cell open:
 
 ## How sure it is
 
-**Checked on every deal,** by checks that are proved right: the board has no ready-made line, it has
-the level's holes and fixed tiles, and every other cell has one of the level's colors. That the
-sweep only offers such boards is tested. If one failed the check, the program would stop with a
-panic and not print it.
+A *filling* is a board that has the level's holes and fixed tiles, one of its colors in every other
+cell, and no ready-made line. src/rules.stet defines that, src/moves.stet defines a move, and the
+claims in src/main.stet tie each command to them. The proofs cover levels of any size, swept either
+way.
 
 **Proved:**
-- Every dealt board has a swap of two neighbors, neither of them fixed, that makes a line.
-- The search for a move never misses one.
+- A level that's accepted has the colors, holes, open cells and fixed tiles that its text drew.
+- The count that's printed is exactly the number of fillings.
+- The numbers behind the odds are exact: each is how many fillings have that color in that cell.
+  Writing them out, as grids or percentages, is only tested.
+- Each filling has exactly one number below the count, and each such number gives its filling and
+  never a panic.
+- Each attempt takes the filling of one random number below the count, and the first that has a move
+  is dealt unchanged. So dealing is as even as those numbers are, which is only tested.
+- Every dealt board is a filling, and has a swap of two neighbors, neither of them fixed, that makes
+  a line. The search for a move never misses one, and finds the first in reading order.
+- `deal` prints each board that it deals once, with such a move if you ask, and puts nothing else on
+  standard output. Different boards never print alike. If it succeeds, it has printed as many as you
+  asked for.
 - The dealer stays within the attempt limit. It gives up only after that many boards, none of which
-  had a move.
+  had a move. A run stops for lack of any filling only if the level has none.
+
+**Checked at run time:** the sweep's arithmetic and indexes. The proofs say that its answers are
+right, and not that it always gets to one. If a sum overflowed, the program would stop with a panic
+and not print a wrong number.
 
 **Only tested:**
-- The count and the odds, against a brute-force model on small levels, and by cross-checks on large
-  ones.
-- That dealing is even. On small levels each filling has exactly one number, and the dealt boards
-  pass a chi-squared test. The numbers come from a pseudorandom generator with a 64-bit seed.
-- Reading the level, all that's printed, the exit codes and the refusal of large levels.
-- That the memory estimate covers the real peak, which test/memory.sh measures on six levels.
+- That the random numbers are even. They come from a pseudorandom generator with a 64-bit seed. The
+  tests look at every bit of large ones, run a chi-squared test on small levels in three and four
+  colors, and compare thousands of boards with each cell's odds on levels whose count passes 64 bits.
+- That the sweep finishes without a panic, on levels up to an open 8 by 8 in four colors.
+- That the memory estimate covers the real peak. test/memory.sh measures that on six levels, and is
+  skipped on a machine without GNU time.
+- Reading the file and the options, which levels are refused, the wording of messages and the exit
+  codes.
+
+The count, the odds and the deals are also compared with a brute-force model on small levels.
