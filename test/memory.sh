@@ -61,3 +61,8 @@ expect_covered odds 0
 draw 'a wide row' RGB 1 .............
 for _ in $(seq 12); do echo .############; done >> level
 expect_all_covered
+
+# Nearly all of the memory is in tables of a few hundred states, which the allocator rounds up most.
+draw 'a long level with small tables' RGBY 200 '##RR' .... '##..' '..##' '##..' ....
+expect_covered odds 0
+expect_covered 'deal --seed 1' 0
