@@ -66,3 +66,29 @@ expect_all_covered
 draw 'a long level with small tables' RGBY 200 '##RR' .... '##..' '..##' '##..' ....
 expect_covered odds 0
 expect_covered 'deal --seed 1' 0
+
+# Tables in 29 sizes from 25 to 4,000 states. These levels are long, and have nearly as many
+# fillings as their open cells could give, so little slack elsewhere hides what a table takes.
+repeated() { for _ in $(seq "$1"); do printf %s "$2"; done; }
+
+for colors in RGB RGBY; do
+  for lone in 0 1 2 3 4 5; do
+    for pairs in 0 1 2 3; do
+      # A lone cell has a mark for each color, and a pair of cells beside a fixed tile has one more.
+      states=1
+      for _ in $(seq $lone); do states=$((states * ${#colors})); done
+      for _ in $(seq $pairs); do states=$((states * (${#colors} + 1))); done
+      if [ $states -lt 25 ] || [ $states -gt 4000 ]; then continue; fi
+
+      # This many repeats of the rows take about 50 MB.
+      times=$(awk "BEGIN { print int(sqrt(2e7 / ($states + 16) / ($lone + $pairs))) }")
+      even=$(repeated $lone '.#') odd=$(repeated $lone '#.')
+      fixed=$(repeated $pairs 'R#') open=$(repeated $pairs '.#') holes=$(repeated $pairs '##')
+      draw "a long level in $colors with up to $states states" $colors "$times" \
+        "$even$fixed" "$odd$open" "$even$open" "$odd$holes" "$even$open" "$odd$open"
+
+      # With only lone cells there's no move, so the dealer gives up.
+      expect_covered 'deal --seed 1 --attempts 1' $((pairs == 0))
+    done
+  done
+done
