@@ -165,7 +165,7 @@ test "refuses a level that's missing or malformed" with scenarios {
 test "refuses a level that's too large" with scenarios {
   with_tool(() => {
     expect run_command("count - --memory 100", input: "colors RGBY\n" + "........\n".repeat(8))
-      == refusal(2, "this level needs about 1141 MB, and --memory allows 100")
+      == refusal(2, "this level needs about 1152 MB, and --memory allows 100")
     expect run_command("count -", input: "colors RGBY\n" + "............\n".repeat(12))
       == refusal(2, "this level is too wide to sweep in either direction")
   })

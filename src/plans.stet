@@ -49,7 +49,6 @@ pub spec fn is_narrow(level: Level) -> Bool {
 }
 
 const megabyte = 1_000_000
-const list_overhead = 64
 
 // Sweeps down the level or across it, whichever takes less memory.
 pub fn choose(level: Level, keeping: Keeping, max_megabytes: Int) -> Plan {
@@ -108,15 +107,19 @@ fn bytes_needed(level: Level, keeping: Keeping) -> i128? {
 
 // The size of a table whose counts are of ways to fill this many open cells.
 fn table_bytes(level: Level, states: Int, open_cells: Int) -> i128 {
-  digits_needed(level, open_cells) * (4 * states + list_overhead)
+  digits_needed(level, open_cells) * list_bytes(4 * states)
 }
 
 // The size of a count for each color of each cell, and of a 16-byte product for each state. The
 // allocator may not put those products in the room that the sweep's lists have left.
 fn tally_bytes(level: Level, states: Int, open_cells: Int) -> i128 {
   tallies = i128(level.height()) * level.width * level.palette.size
-  tallies * (4 * digits_needed(level, open_cells) + list_overhead) + 16 * states
+  tallies * list_bytes(4 * digits_needed(level, open_cells)) + 16 * states
 }
+
+// What a list of this many bytes takes, with its header. As measured, the allocator rounds a small
+// one up by as much as half, though never by 768 bytes, and a large one by under a sixty-fourth.
+fn list_bytes(bytes: i128) -> i128 { 64 + bytes + min(bytes / 2, 768) + bytes / 64 }
 
 fn digits_needed(level: Level, open_cells: Int) -> i128 {
   // A choice among three colors takes under 1.6 bits.

@@ -21,9 +21,9 @@ test "a level has the same count either way" (sketch: Sketch) {
 
 test "a refusal names the least memory that's accepted" {
   level = open_level("RGBY", 8, 8)
-  expect choose(level, :latest_row, 1140) fails :needs_megabytes(1141)
-  expect choose(level, :latest_row, 1141) succeeds
-  expect choose(level, :every_row, 1141) fails :needs_megabytes(_)
+  expect choose(level, :latest_row, 1151) fails :needs_megabytes(1152)
+  expect choose(level, :latest_row, 1152) succeeds
+  expect choose(level, :every_row, 1152) fails :needs_megabytes(_)
 }
 
 test "no amount of memory admits a level whose states don't fit in a digit" {
