@@ -4,7 +4,7 @@ import big
 import random { Rng }
 import ./fillings { Fillings }
 import ./levels { Level }
-import ./moves { Move, is_legal }
+import ./moves { Move, is_earliest, is_legal }
 import ./rules { Board, fills, is_quiet, lists_fillings }
 
 // A board, and one of the moves that it offers.
@@ -18,7 +18,10 @@ pub spec fn is_playable(level: Level, deal: Deal) -> Bool {
 pub fn deal(level: Level, fillings: Fillings, max_attempts: Int, edit rng: Rng) -> Deal? {
   require max_attempts >= 0
   proved require lists_fillings(fillings.boards(), level) and fillings.boards().size > 0
-  claim if result is some(dealt) { is_playable(level, dealt) }
+  claim if result is some(dealt) {
+    is_playable(level, dealt) and is_earliest(level, dealt.board, dealt.move)
+  }
+
   claim draw.calls.size <= max_attempts
   claim if result is none { draw.calls.size == max_attempts }
 

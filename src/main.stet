@@ -6,6 +6,7 @@ import system
 import ./dealer
 import ./fillings { Fillings }
 import ./levels { Level }
+import ./moves { is_earliest }
 import ./odds
 import ./plans { Keeping, Plan }
 import ./report
@@ -134,6 +135,7 @@ fn print_deals(level: Level, options: DealOptions, max_megabytes: Int) {
     dealer.deal.calls.size == print.calls.size + 1
       and last dealer.deal returned some(deal)
       and dealer.is_playable(level, deal)
+      and is_earliest(level, deal.board, deal.move)
       and text
         == (if print.calls.size == 0 { "" } else { "\n" })
           + report.shown(level, deal, options.show_move)

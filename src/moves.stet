@@ -49,20 +49,24 @@ pub spec fn is_legal(level: Level, board: Board, move: Move) -> Bool {
   is_movable(level, move) and not is_quiet(swapped(board, move))
 }
 
+// No legal move comes before this one in reading order.
+pub spec fn is_earliest(level: Level, board: Board, first: Move) -> Bool {
+  every move: Move {
+    if is_legal(level, board, move) {
+      (first.row, first.column, first.other_row()) <= (move.row, move.column, move.other_row())
+    }
+  }
+}
+
 // Returns the first legal move in reading order.
 pub fn find(level: Level, board: Board) -> Move? {
   proved require fills(board, level) and is_quiet(board)
-  claim if result is some(move) { is_legal(level, board, move) }
-  claim if result is none {
-    every move: Move { not is_legal(level, board, move) }
+  claim if result is some(move) {
+    is_legal(level, board, move) and is_earliest(level, board, move)
   }
 
-  claim if result is some(first) {
-    every move: Move {
-      if is_legal(level, board, move) {
-        (first.row, first.column, first.other_row()) <= (move.row, move.column, move.other_row())
-      }
-    }
+  claim if result is none {
+    every move: Move { not is_legal(level, board, move) }
   }
 
   for row in 0..level.height() {
