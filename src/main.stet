@@ -13,7 +13,9 @@ import ./report
 import ./rules { Board, fills, is_quiet, lists_fillings }
 import ./sweep
 
+// Apart from the help, all output goes through `print`, and only the three commands call that.
 claim never uses Stdout except [print, cli.read, cli.report]
+claim never uses Stdout except [print_count, print_odds, print_deals, cli.read, cli.report]
 
 // Counts and deals the ways to fill a tile-matching level with no three of one color in a line.
 // LEVEL is a file, or - for standard input. It has a line such as "colors RGB", and then the rows,
@@ -55,6 +57,8 @@ table Exit    | code: u8 {
 data Failure { exit: Exit, message: Text }
 
 fn read_level(file: cli.FileOrDash) -> Level {
+  claim if succeeds { last levels.parse returned level and result == level }
+
   bytes = io.reader_or_stdin(file.path()).read_all() catch e {
     fail Failure { exit: :bad_input, message: "{e}" }
   }
@@ -170,6 +174,32 @@ fn fresh_seed() -> u64 {
 }
 
 fn run(options: Options) {
+  // It gives the one answer that was asked for, about the level that it read.
+  claim before print_count(level, _) {
+    options.command is :count(_) and last read_level returned drawn and level == drawn
+  }
+
+  claim before print_odds(level, given, _) {
+    options.command is :odds(_, asked)
+      and given == asked
+      and last read_level returned drawn
+      and level == drawn
+  }
+
+  claim before print_deals(level, given, _) {
+    options.command is :deal(_, asked)
+      and given == asked
+      and last read_level returned drawn
+      and level == drawn
+  }
+
+  claim if succeeds {
+    print_count.calls.size + print_odds.calls.size + print_deals.calls.size == 1
+      and print_count never failed
+      and print_odds never failed
+      and print_deals never failed
+  }
+
   match options.command {
     :count(file) => print_count(read_level(file), options.memory)
     :odds(file, odds_options) => print_odds(read_level(file), odds_options, options.memory)
