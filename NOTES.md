@@ -7,9 +7,21 @@
   never dealt.
 - **Do the count and the odds include boards with no move?** Here they do. They cover every filling
   with no ready-made line, and only dealing discards. On a small level, the odds among dealt boards
-  can therefore differ from the reported ones.
+  can therefore differ from the reported ones: `R...` in three colors reports R in the second cell
+  27.3% of the time, and every dealt board has it there.
 - **How narrow is narrow?** The spec gives no width, so the only limit is memory, which the user
-  can raise.
+  can raise. An 11 by 11 in four colors that holes cut into quarters asks for about 90 GB. Holes can
+  also let in a wide level that's slow to deal, as README.md shows. If you draw such levels, the
+  sweep should take their separate parts one at a time.
+- **Should `--memory` cover the printed text?** Here it doesn't, and `odds --exact` holds all of its
+  text at once. That only shows when it prints many megabytes: a checkerboard of 2 by 6,000 takes
+  300 MB with `--memory 212`. It could be counted, and more such levels refused.
+- **Is a 64-bit seed enough?** Here it is. But an open 6 by 8 in four colors has more fillings
+  than there are seeds, so most can never be a run's first board. Rule 5 holds only as far as the
+  generator passes for random. A longer seed would be harder to write down.
+- **Should rows that are indented differently be refused?** Here spaces around a row are dropped. So
+  if you draw holes as spaces, and the rows are left the same length, they slide into line and you
+  get another level's answer with no warning.
 
 ## Rules that must always hold
 1. No dealt board opens with three of one color in a row or a column. A hole interrupts a line.

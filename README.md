@@ -44,17 +44,17 @@ Name a level's file, or `-` for standard input.
 | `--attempts N` | deal | Tries up to N fillings for each board (1,000 by default) |
 | `--seed N` | deal | Repeats a deal. Without it, the seed is printed on standard error |
 | `--show-move` | deal | Prints a legal move below each board |
-| `--memory MB` | all | Refuses a level whose sweep would need more (4,000 by default) |
+| `--memory MB` | all | Refuses a level whose sweep would need more (4,000 by default). Printed text is extra |
 
 It exits with 1 if the attempts ran out, though a playable board may exist. It exits with 2 for a
 bad option, or a level that's unreadable or too large, with 3 if every filling has a line (`count`
-just prints 0), and with 4 if output was lost.
+just prints 0), and with 4 if output was lost. A closed pipe, as after `| head`, ends it with 141.
 
 ## How wide a level can be
 
 The sweep remembers one cell of each column, and goes down or across, whichever is cheaper. Each
 extra open column costs about six times as much in three colors, and eight times in four. Holes and
-fixed tiles make it cheaper. These are for levels with every cell open:
+fixed tiles make the sweep cheaper. These are for levels with every cell open:
 
 | Level | `count`, or `deal` of 100 | `odds` | Peak memory |
 |-|-|-|-|
@@ -62,6 +62,10 @@ fixed tiles make it cheaper. These are for levels with every cell open:
 | 7 by 7, four colors | 0.5 s | 1.2 s | 160 MB |
 | 9 by 9, three colors | 4 s | 8 s | 1 GB |
 | 8 by 8, four colors | 6 s | 13 s | 1.5 GB |
+
+Each attempt at a deal also lists the ways to fill each row, which is slow if holes have let a wide
+level fit. In four colors, a ring of 12 by 12 is counted in a second, but takes 0.2 s for each
+board. A 14 by 14 of small islands with no move takes a minute and a half to give up.
 
 ## How sure it is
 
@@ -71,7 +75,8 @@ claims in src/main.stet tie each command to them. The proofs cover levels of any
 way.
 
 **Proved:**
-- A level that's accepted has the colors, holes, open cells and fixed tiles that its text drew.
+- A level that's accepted has the colors, holes, open cells and fixed tiles that its text drew, and
+  it's the one that the command answers for.
 - The count that's printed is exactly the number of fillings.
 - The numbers behind the odds are exact: each is how many fillings have that color in that cell.
   Writing them out, as grids or percentages, is only tested.
@@ -81,9 +86,9 @@ way.
   is dealt unchanged. So dealing is as even as those numbers are, which is only tested.
 - Every dealt board is a filling, and has a swap of two neighbors, neither of them fixed, that makes
   a line. The search for a move never misses one, and finds the first in reading order.
-- `deal` prints each board that it deals once, with such a move if you ask, and puts nothing else on
-  standard output. Different boards never print alike. If it succeeds, it has printed as many as you
-  asked for.
+- `deal` prints each board that it deals once, with that first move if you ask, and puts nothing
+  else on standard output. Different boards never print alike. If it succeeds, it has printed as
+  many as you asked for.
 - The dealer stays within the attempt limit. It gives up only after that many boards, none of which
   had a move. A run stops for lack of any filling only if the level has none.
 
@@ -96,8 +101,8 @@ and not print a wrong number.
   tests look at every bit of large ones, run a chi-squared test on small levels in three and four
   colors, and compare thousands of boards with each cell's odds on levels whose count passes 64 bits.
 - That the sweep finishes without a panic, on levels up to an open 8 by 8 in four colors.
-- That the memory estimate covers the real peak. test/memory.sh measures that on six levels, and is
-  skipped on a machine without GNU time.
+- That the memory estimate covers the sweep's real peak. test/memory.sh measures that on 36 levels,
+  and is skipped on a machine without GNU time.
 - Reading the file and the options, which levels are refused, the wording of messages and the exit
   codes.
 
