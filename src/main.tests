@@ -6,6 +6,7 @@ const files = [
   ("strip", "colors RGB\n...\n"),
   ("garden", "colors RGBY\n#....#\n..R...\n...#..\n.Y....\n"),
   ("ragged", "colors RGB\n...\n..\n"),
+  ("gapped", "colors RGB\n...\n...\n   \n...\n"),
 ]
 
 fn with_tool(scene: fn()) {
@@ -159,6 +160,51 @@ test "refuses a level that's missing or malformed" with scenarios {
   with_tool(() => {
     expect run_command("count x") == refusal(2, "\"x\": no such file or folder")
     expect run_command("count ragged") == refusal(2, "line 3: this row isn't as long as the first")
+  })
+}
+
+test "refuses rows that are indented differently" with scenarios {
+  (command, rows) = each(
+    ("deal - --seed 1", "R..\n R..\n  R..\n"),
+    ("count -", "...\n ...\n  ...\n"),
+    ("odds -", "\t...\n ...\n"),
+    ("count -", " ..\n....\n ..\n"),
+  )
+
+  message = "this row's indentation differs from the first row's. Draw holes as '#'"
+  with_tool(() => {
+    expect run_command(command, input: "colors RGB\n{rows}") == refusal(2, "line 3: {message}")
+  })
+}
+
+test "refuses a blank line between rows" with scenarios {
+  message = "a blank line can't come between rows. Draw holes as '#'"
+  with_tool(() => {
+    expect run_command("{each("count", "odds", "deal")} gapped") == refusal(2, "line 4: {message}")
+    expect run_command("odds -", input: "colors RGB\r\n...\r\n\r\n  ..X.\r\n")
+      == refusal(2, "line 3: {message}")
+  })
+}
+
+test "counts those shapes when their holes are drawn as '#'" with scenarios {
+  with_tool(() => {
+    expect run_command("count -", input: "colors RGB\nR..##\n#R..#\n##R..\n")
+      == CommandResult { stdout: "480\n" }
+    expect run_command("count -", input: "colors RGB\n...##\n#...#\n##...\n")
+      == CommandResult { stdout: "12288\n" }
+    expect run_command("count -", input: "colors RGB\n...\n...\n###\n...\n")
+      == CommandResult { stdout: "13824\n" }
+  })
+}
+
+test "white space around the whole board changes no answer" with scenarios {
+  square = "\n colors RGB\r\n\r\n    ...  \r\n    ...\r\n    ... \r\n  \r\n\r\n"
+  garden = "colors RGBY\n\n\t#....#\n\t..R... \n\t...#..\n\t.Y....\n\n"
+  with_tool(() => {
+    expect run_command("count -", input: square) == CommandResult { stdout: "9750\n" }
+    expect run_command("odds -", input: garden) == run_command("odds garden")
+    expect run_command("deal - --seed 1", input: garden)
+      == CommandResult { stdout: "#YYGG#\nGBRYGG\nRRG#BG\nGYGBBR\n" }
   })
 }
 
