@@ -91,10 +91,35 @@ spec fn describe(lines: [Str], palette: Palette, rows: [List<Cell>]) -> Bool {
     and every at, row in rows { draws(lines[at + 1].trim(), row, palette) }
 }
 
+// The line has the margin, then the row, and then only white space.
+spec fn draws_after(margin: [u8], line: [u8], row: [Cell], palette: Palette) -> Bool {
+  end = margin.size + row.size
+  end <= line.size
+    and line[..margin.size] == margin
+    and draws(line[margin.size..end], row, palette)
+    and every at in end..line.size { line[at].is_space() }
+}
+
+// The rows are drawn one directly below another, from line `top` on, after the same white space.
+spec fn is_block(lines: [Str], top: Int, left: Int, palette: Palette, rows: [List<Cell>]) -> Bool {
+  0 <= top < lines.size
+    and top + rows.size <= lines.size
+    and without_blanks(lines[..top]).size == 1
+    and 0 <= left <= lines[top].size
+    and every at in 0..left { lines[top][at].is_space() }
+    and every at, row in rows {
+      draws_after(lines[top].bytes[..left], lines[top + at], row, palette)
+    }
+}
+
 // Reads a line such as "colors RGB", and then a line for each row. Skips blank lines.
 pub fn parse(text: Str) -> Level {
+  spec drawn = text.trim_prefix("\u{feff}").lines()
+  claim if succeeds { describe(without_blanks(drawn), result.palette, result.rows) }
+
+  // Cells are neighbors in the level just when they're neighbors in the text.
   claim if succeeds {
-    describe(without_blanks(text.trim_prefix("\u{feff}").lines()), result.palette, result.rows)
+    any top: Int, left: Int { is_block(drawn, top, left, result.palette, result.rows) }
   }
 
   var palette: Palette? = none, rows = List<List<Cell>>()
