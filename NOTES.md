@@ -19,9 +19,6 @@
 - **Is a 64-bit seed enough?** Here it is. But an open 6 by 8 in four colors has more fillings
   than there are seeds, so most can never be a run's first board. Rule 5 holds only as far as the
   generator passes for random. A longer seed would be harder to write down.
-- **Should rows that are indented differently be refused?** Here spaces around a row are dropped. So
-  if you draw holes as spaces, and the rows are left the same length, they slide into line and you
-  get another level's answer with no warning.
 
 ## Rules that must always hold
 1. No dealt board opens with three of one color in a row or a column. A hole interrupts a line.
@@ -31,11 +28,17 @@
 4. The count and the odds are exact, however large the numbers get.
 5. Every playable board is as likely to be dealt as any other.
 6. When the attempts run out I'm told so, and I'm not told that no playable board exists.
+7. In a level that's accepted, cells that I drew next to each other, across or down, are neighbors,
+   and no others are.
 
 ## Other rules
 - A line runs along a row or a column. Diagonals don't count, and no tile swaps across a hole.
-- Blank lines in a level are skipped, and so are spaces around a line. Every row has the same
-  length. Colors are ASCII, and upper and lower case are different colors.
+- A level may have blank lines before its first row and after its last, white space after any line
+  and before its colors, CR LF and a byte-order mark. White space means spaces, tabs, CRs and form
+  feeds, so a no-break space is refused as an unknown cell.
+- Every row has the same length. Colors are ASCII, and upper and lower case are different colors.
+- Of several faults in a level, the one on the earliest line is reported. A gap between rows is at
+  its first blank line, and a row's indentation is reported before its other faults.
 - Fixed tiles that already make a line aren't a format error. That level has a count of 0.
 - Percentages are rounded to a tenth, with ties to even. `0` and `100` mean impossible and certain,
   and what would only round to those is shown as `<0.1` or `>99.9`.

@@ -16,6 +16,11 @@ This is levels/garden.txt:
     ...#..
     .Y....
 
+Draw every hole as `#`, and never as empty space. A level is refused if it breaks either rule:
+- Every row has the same indentation as the first row, character for character, so a tab isn't the
+  same as any spaces.
+- No blank line stands between two rows. A line of only white space is blank.
+
 Name a level's file, or `-` for standard input.
 
     $ tmp/quiet-boards count levels/garden.txt
@@ -77,6 +82,8 @@ way.
 **Proved:**
 - A level that's accepted has the colors, holes, open cells and fixed tiles that its text drew, and
   it's the one that the command answers for.
+- Its rows were drawn on consecutive lines, all with the same indentation. So cells are neighbors in
+  the level just when they were drawn next to each other, across or down.
 - The count that's printed is exactly the number of fillings.
 - The numbers behind the odds are exact: each is how many fillings have that color in that cell.
   Writing them out, as grids or percentages, is only tested.

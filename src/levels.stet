@@ -58,6 +58,8 @@ pub table Problem | message: Str {
   no_palette      | "expected a line such as 'colors RGB'"
   bad_palette     | "the colors must be three or four different letters or digits"
   no_rows         | "expected the board's rows after the colors"
+  blank_line      | "a blank line can't come between rows. Draw holes as '#'"
+  shifted_row     | "this row's indentation differs from the first row's. Draw holes as '#'"
   uneven_row      | "this row isn't as long as the first"
   unknown_cell    | "a cell must be '.', '#' or one of the level's colors"
 }
@@ -112,7 +114,7 @@ spec fn is_block(lines: [Str], top: Int, left: Int, palette: Palette, rows: [Lis
     }
 }
 
-// Reads a line such as "colors RGB", and then a line for each row. Skips blank lines.
+// Reads a line such as "colors RGB", and then a line for each row. Fails at the earliest fault.
 pub fn parse(text: Str) -> Level {
   spec drawn = text.trim_prefix("\u{feff}").lines()
   claim if succeeds { describe(without_blanks(drawn), result.palette, result.rows) }
@@ -123,6 +125,7 @@ pub fn parse(text: Str) -> Level {
   }
 
   var palette: Palette? = none, rows = List<List<Cell>>()
+  var top = 0  // The index of the first row's line, once there is one.
   lines = text.trim_prefix("\u{feff}").lines()
   for index, padded in lines {
     invariant if palette is some(letters) {
@@ -131,11 +134,26 @@ pub fn parse(text: Str) -> Level {
       without_blanks(lines[..index]).size == 0 and rows.size == 0
     }
 
+    invariant rows.size == 0
+      or (palette is some(letters)
+        and top + rows.size <= index
+        and is_block(lines, top, indentation(lines[top]).size, letters, rows))
+
     line = padded.trim()
     if line.is_empty() { continue }
 
     line_number = index + 1
     if palette is some(letters) {
+      if rows.is_empty() { top = index }
+      next = top + rows.size
+      if index != next {
+        fail ParseError { line_number: next + 1, problem: :blank_line }
+      }
+
+      if indentation(padded) != indentation(lines[top]) {
+        fail ParseError { line_number, problem: :shifted_row }
+      }
+
       row = parse_row(line, letters) catch problem { fail ParseError { line_number, problem } }
       if rows.first() is some(first) and first.size != row.size {
         fail ParseError { line_number, problem: :uneven_row }
@@ -152,6 +170,8 @@ pub fn parse(text: Str) -> Level {
   first = rows.first() else fail ParseError { line_number: end, problem: :no_rows }
   Level { palette: letters, width: first.size, rows }
 }
+
+fn indentation(line: Str) -> Str { line[..line.size - line.trim_start().size] }
 
 fn parse_palette(line: Str) -> Palette {
   claim if succeeds { names(line, result) }
