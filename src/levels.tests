@@ -40,3 +40,56 @@ test "names the line of each mistake" {
     problem: mistake.problem,
   }
 }
+
+// A line below the colors, in its parts.
+data Line { margin: Text, cells: Text, tail: Text }
+
+// Goes by the rules' words, on lines whose parts are known, so it trims nothing.
+fn earliest_fault(lines: [Line]) -> ParseError? {
+  top = lines.find_where(line => line.cells != "")
+    else return ParseError { line_number: lines.size + 2, problem: :no_rows }
+
+  for at in top..lines.size {
+    line = lines[at]
+    line_number = at + 2
+    if line.cells == "" {
+      is_between_rows = lines[at..].any(later => later.cells != "")
+      if is_between_rows { return ParseError { line_number, problem: :blank_line } }
+    } else if line.margin != lines[top].margin {
+      return ParseError { line_number, problem: :shifted_row }
+    } else if line.cells.has('X') {
+      return ParseError { line_number, problem: :unknown_cell }
+    } else if line.cells.size != lines[top].cells.size {
+      return ParseError { line_number, problem: :uneven_row }
+    }
+  }
+
+  none
+}
+
+fn expect_read_by_the_rules(lines: [Line]) {
+  text = " colors RGB\n" + lines.map(line => "{line.margin}{line.cells}{line.tail}\n").join("")
+  if earliest_fault(lines) is some(fault) {
+    expect parse(text) fails ParseError { line_number: fault.line_number, problem: fault.problem }
+  } else {
+    rows = lines.filter(line => line.cells != "").map(line => line.cells)
+    expect parse(text) == parse("colors RGB\n{rows.join("\n")}")
+  }
+}
+
+test "any four lines are read as drawn, or refused at their earliest fault" {
+  var kinds = List<Line>()
+  for margin in ["", " ", "\t"] {
+    for (cells, tail) in [("", ""), (".R", ""), ("#.", " \r"), (".", " "), (".X", "")] {
+      kinds.push(Line { margin, cells, tail })
+    }
+  }
+
+  for first in kinds {
+    for second in kinds {
+      for third in kinds {
+        for fourth in kinds { expect_read_by_the_rules([first, second, third, fourth]) }
+      }
+    }
+  }
+}
