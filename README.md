@@ -42,6 +42,10 @@ Name a level's file, or `-` for standard input.
     GYGBBR
     swap row 1, column 4 down
 
+The count and the odds cover every filling, with a move or without. Only those with a move are
+dealt, so on a small level dealt boards can differ from the odds. `R...` in three colors has R in
+its second cell in 27.3% of its fillings, and in every dealt board.
+
 | Option | Of | What it does |
 |-|-|-|
 | `--exact` | odds | Prints numbers of fillings, and not percentages |
@@ -110,7 +114,7 @@ and not print a wrong number.
 - That the sweep finishes without a panic, on levels up to an open 8 by 8 in four colors.
 - That the memory estimate covers the sweep's real peak. test/memory.sh measures that on 36 levels,
   and is skipped on a machine without GNU time.
-- Reading the file and the options, which levels are refused, the wording of messages and the exit
-  codes.
+- Reading the file and the options, that a well-drawn level is accepted, which fault is reported for
+  one that isn't, the wording of messages and the exit codes.
 
 The count, the odds and the deals are also compared with a brute-force model on small levels.
