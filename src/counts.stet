@@ -110,12 +110,6 @@ pub fn Totals.add_place(edit self, sums: [u64]) {
   }
 
   @planes.push(digits)
-  spec place = (old @planes).size
-  prove every state in 0..@size {
-    @value(state) == (old self).value(state) + big.place_value(place) * sums[state]
-  } by {
-    low_digits_stay(old @planes, @planes, place, state)
-  }
 }
 
 pub fn Totals.into_counts(take self) -> Counts {

@@ -70,11 +70,13 @@ pub fn find(level: Level, board: Board) -> Move? {
   }
 
   for row in 0..level.height() {
+    // No earlier row has a move.
     invariant every move: Move {
       if move.row < row { not is_legal(level, board, move) }
     }
 
     for column in 0..level.width {
+      // Nor does an earlier cell of this row.
       invariant every move: Move {
         if move.row == row and move.column < column { not is_legal(level, board, move) }
       }

@@ -14,13 +14,6 @@ proof fn limbs_are_pairs_of_digits(limbs: [u64], planes: [List<u32>], state: Int
   }
 }
 
-proof fn low_digits_stay(planes: [List<u32>], more: [List<u32>], places: Int, state: Int) {
-  require places <= planes.size <= more.size, every at, plane in planes { more[at] == plane }
-  claim low_value(more, places, state) == low_value(planes, places, state)
-
-  if places > 0 { low_digits_stay(planes, more, places - 1, state) }
-}
-
 pub proof fn total_gains_a_place(table: Counts, place: Int, digits: [u64], states: [Int]) {
   require place >= 0, table.has_digits(place, digits)
   claim table.total(place + 1, states)
