@@ -8,11 +8,13 @@ None.
 2. Every dealt board offers a swap of two neighbors that makes a line.
 3. A dealt board has my holes and my fixed tiles where I put them, and one of my colors everywhere
    else.
-4. The count and the odds are exact, however large the numbers get.
-5. Every playable board is as likely to be dealt as any other.
+4. Without `--wide`, the count and the odds are exact, however large the numbers get.
+5. Every playable board is exactly as likely to be dealt as any other, with `--wide` or without.
 6. When the attempts run out I'm told so, and I'm not told that no playable board exists.
 7. In a level that's accepted, cells that I drew next to each other, across or down, are neighbors,
    and no others are.
+8. An estimate never passes for an exact figure. Whatever is printed without `~` about a cell's odds
+   is exactly true.
 
 ## Other rules
 - A line runs along a row or a column. Diagonals don't count, and no tile swaps across a hole.
@@ -21,17 +23,28 @@ None.
 - A level may have blank lines before its first row and after its last, white space after any line
   and before its colors, CR LF and a byte-order mark. White space means spaces, tabs, CRs and form
   feeds, so a no-break space is refused as an unknown cell.
-- Every row has the same length. Colors are ASCII, and upper and lower case are different colors.
+- Every row has the same length. A level has three to eight colors. They're ASCII, and upper and
+  lower case are different colors.
 - Of several faults in a level, the one on the earliest line is reported. A gap between rows is at
   its first blank line, and a row's indentation is reported before its other faults.
 - Fixed tiles that already make a line aren't a format error. That level has a count of 0.
 - Percentages are rounded to a tenth, with ties to even. `0` and `100` mean impossible and certain,
-  and what would only round to those is shown as `<0.1` or `>99.9`.
+  and an exact figure that would only round to those is shown as `<0.1` or `>99.9`.
+- In an estimate every open cell has a `~`, from `~0.0` to `~100.0`, even if its color is forced.
+  The sample is drawn evenly and independently from all fillings, with a move or without.
+- With `--wide`, exit code 3 means just that the fixed tiles alone make a line. Any other level with
+  no filling runs out of attempts.
+- With `--wide`, tries that have a line and tries that have no move count against the same limit,
+  which starts again for each board, or each filling of a sample.
+- If the attempts run out partway through a sample, no estimate is printed.
+- `odds` and `deal` suggest `--wide` when they refuse a level as too large, and `count` doesn't.
+- These are refused: `--wide` with `--exact` or on `count`, and `--samples`, `--seed` or `--attempts`
+  on `odds` without `--wide`, even with their default values.
 - Boards are dealt independently, so one run can deal the same board twice.
 - If the attempts run out partway through a run, the boards that were already dealt stay printed.
 - `--show-move` gives the first legal move in reading order, and counts rows and columns from 1.
 - A seed has 64 bits, even for a level with more fillings than that. Rule 5 holds as far as the
   generator passes for random.
-- Memory is the only limit on width. `--memory` covers the sweep's tables and the tallies of the
-  odds, and not the program itself, the level or the text that's printed. A level that needs 2^32
-  states or more in both directions is refused whatever it says.
+- Memory is the only limit on a sweep's width. `--memory` covers the sweep's tables and the tallies
+  of the odds, and not the program itself, the level or the text that's printed. A level that needs
+  2^32 states or more in both directions is refused whatever it says. `--wide` has neither limit.
