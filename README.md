@@ -6,7 +6,7 @@ and deals boards evenly from those that also offer a move.
 
 ## Running it
 
-`stet build -o tmp/quiet-boards` builds it. A level names three or four colors, each a letter or a
+`stet build -o tmp/quiet-boards` builds it. A level names three to eight colors, each a letter or a
 digit, and then has its rows. A `.` is an open cell, a `#` is a hole, and a color is a fixed tile.
 This is levels/garden.txt:
 
@@ -112,7 +112,7 @@ and not print a wrong number.
   tests look at every bit of large ones, run a chi-squared test on small levels in three and four
   colors, and compare thousands of boards with each cell's odds on levels whose count passes 64 bits.
 - That the sweep finishes without a panic, on levels up to an open 8 by 8 in four colors.
-- That the memory estimate covers the sweep's real peak. test/memory.sh measures that on 36 levels,
+- That the memory estimate covers the sweep's real peak. test/memory.sh measures that on 41 levels,
   and is skipped on a machine without GNU time.
 - Reading the file and the options, that a well-drawn level is accepted, which fault is reported for
   one that isn't, the wording of messages and the exit codes.

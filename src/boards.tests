@@ -8,5 +8,7 @@ pub fn level_of(rows: Str) -> Level { levels.parse("colors RGB\n{rows.replace("/
 pub fn board_of(rows: Str) -> Board { from_drawing(model.drawing(rows)) }
 
 pub fn from_drawing(rows: model.Drawing) -> Board {
-  Board { rows: rows.map(row => row.map(letter => "RGBY".bytes.find(letter).map(at => Color(at)))) }
+  Board {
+    rows: rows.map(row => row.map(letter => model.letters.bytes.find(letter).map(at => Color(at)))),
+  }
 }

@@ -108,7 +108,7 @@ fn candidates(level: Level, row: Int, above: [Mark], before: ProofOnly<Size>) ->
     for done, start in found {
       invariant states_in(longer) == states_in(found[..done])
         .flat_map(digits => extensions(level, row, column, digits, options))
-      invariant end_at(level, row, column + 1, longer) and longer.size <= 8 * done
+      invariant end_at(level, row, column + 1, longer) and longer.size <= 16 * done
 
       prove states_in(found)[done] == start.state
       prove (start.state + 1) * radix <= span(level, row, 0, column + 1)

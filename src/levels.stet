@@ -2,7 +2,7 @@
 import ./states
 
 // A position in the level's palette.
-pub type Color = u8 where it < 4
+pub type Color = u8 where it < 8
 
 pub type Cell = hole | open | fixed(Color)
 
@@ -11,7 +11,7 @@ pub type Tile = Color?
 
 // The letter of each color. No two look the same, and none looks like a hole or a line's end.
 pub type Palette = List<u8>
-  where 3 <= it.size <= 4 and every color, letter in it {
+  where 3 <= it.size <= 8 and every color, letter in it {
     (letter.is_letter() or letter.is_digit())
       and every earlier in 0..color { it[earlier] != letter }
   }
@@ -56,7 +56,7 @@ pub fn transpose<T: Copy>(rows: [List<T>], width: Size) -> List<List<T>> {
 
 pub table Problem | message: Str {
   no_palette      | "expected a line such as 'colors RGB'"
-  bad_palette     | "the colors must be three or four different letters or digits"
+  bad_palette     | "the colors must be three to eight different letters or digits"
   no_rows         | "expected the board's rows after the colors"
   blank_line      | "a blank line can't come between rows. Draw holes as '#'"
   shifted_row     | "this row's indentation differs from the first row's. Draw holes as '#'"

@@ -14,7 +14,7 @@ table Mistake     | text: Str                  | line_number: Int | problem: Pro
   rows_first      | "...\ncolors RGB"          | 1                | :no_palette
   spaced_colors   | "colors R G B\n..."        | 1                | :no_palette
   two_colors      | "colors RG\n..."           | 1                | :bad_palette
-  five_colors     | "colors RGBYP\n..."        | 1                | :bad_palette
+  nine_colors     | "colors RGBYPOWKC\n..."    | 1                | :bad_palette
   repeated_color  | "colors RGR\n..."          | 1                | :bad_palette
   hole_as_a_color | "colors RG#\n..."          | 1                | :bad_palette
   accented_color  | "colors RGé\n..."          | 1                | :bad_palette

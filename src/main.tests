@@ -24,6 +24,15 @@ test "counts a level from a file or from standard input" with scenarios {
   })
 }
 
+test "a level may have up to eight colors" with scenarios {
+  with_tool(() => {
+    expect run_command("count -", input: "colors RGBYPOWK\nK..\n.#.\n..W\n...\n")
+      == CommandResult { stdout: "120578599\n" }
+    expect run_command("count -", input: "colors RGBYPOWKC\n...\n")
+      == refusal(2, "line 1: the colors must be three to eight different letters or digits")
+  })
+}
+
 test "prints the odds of each color in each cell" with scenarios {
   level = "colors RGB\nRR.#\n.#..\n"
   percentages = """

@@ -1,6 +1,9 @@
 // A slow, plain model of the spec, for the other tests to compare with. It works on the characters
 // of a drawing, and shares no code with the program.
 
+// A level with n colors has the first n of these.
+pub const letters = "RGBYPOWK"
+
 pub type Drawing = List<List<u8>>
 
 // Most of a generated level's cells are open, as in a real one.
@@ -15,12 +18,19 @@ pub table Symbol | byte: u8 {
 
 type Side = Int where 1 <= it <= 5
 
-pub data Sketch { has_four_colors: Bool, width: Side, height: Side, symbols: [Symbol; 25] }
+// The model lists every filling, so the cells after this many open ones are made blue or holes.
+pub table Colors | count: Size | max_open_cells: Int {
+  three          | 3           | 6
+  four           | 4           | 6
+  five           | 5           | 5
+  six            | 6           | 4
+  seven          | 7           | 4
+  eight          | 8           | 4
+}
+
+pub data Sketch { colors: Colors, width: Side, height: Side, symbols: [Symbol; 25] }
 
 pub data Sample { colors: Text, rows: Drawing }
-
-// The model lists every filling, so the cells after this many open ones are made blue or holes.
-const max_open_cells = 6
 
 pub fn Sketch.sample(self) -> Sample {
   var rows = List<List<u8>>(), open_cells = 0
@@ -30,16 +40,17 @@ pub fn Sketch.sample(self) -> Sample {
       byte = @symbols[row * 5 + column].byte
       if byte == '.' { open_cells += 1 }
       stand_in: u8 = if (row + column) % 3 == 0 { '#' } else { 'B' }
-      line.push(if byte == '.' and open_cells > max_open_cells { stand_in } else { byte })
+      line.push(if byte == '.' and open_cells > @colors.max_open_cells { stand_in } else { byte })
     }
 
     rows.push(line)
   }
 
-  Sample { colors: if @has_four_colors { "RGBY" } else { "RGB" }, rows }
+  Sample { colors: letters[..@colors.count], rows }
 }
 
-// Levels with more open cells than a generated one has, with a slash between rows.
+// Levels with more open cells or other fixed tiles than a generated one has, with a slash between
+// rows.
 table Chosen | colors: Str | rows: Str {
   square     | "RGB"       | ".../.../..."
   column     | "RGBY"      | "./././././."
@@ -51,6 +62,8 @@ table Chosen | colors: Str | rows: Str {
   cornered   | "RGB"       | "RR.GG/##B##/##B##"
   fixed_line | "RGB"       | "R./R./R."
   only_holes | "RGB"       | "##/##"
+  in_five    | "RGBYP"     | "P./../.P"
+  in_eight   | "RGBYPOWK"  | "K.K/W../#.W"
 }
 
 pub fn chosen_samples() -> List<Sample> {

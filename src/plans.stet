@@ -48,6 +48,8 @@ pub spec fn is_narrow(level: Level) -> Bool {
   every row in 0..level.rows.size { states_of(level, row) <= max_states }
 }
 
+type ColorCount = Int where 3 <= it <= 8
+
 const megabyte = 1_000_000
 
 // Sweeps down the level or across it, whichever takes less memory.
@@ -97,12 +99,35 @@ fn bytes_needed(level: Level, keeping: Keeping) -> i128? {
 
   // A row is swept from one table to another, by way of a list of 4-byte carries and two lists of
   // 8-byte words. One that outgrows its room can leave a third behind.
-  working = 2 * table_bytes(level, most_states, all_open_cells) + (4 + 3 * 8) * i128(most_states)
+  working = 2 * table_bytes(level, most_states, all_open_cells)
+    + (4 + 3 * 8) * i128(most_states)
+    + link_bytes(level)
   match keeping {
     :latest_row => working
     :every_row => working + kept
     :every_row_and_tally => working + kept + tally_bytes(level, most_states, all_open_cells)
   }
+}
+
+// The size of the 16-byte links of a row's steps, with the lists that they've outgrown. In up to
+// four colors they're too few to matter. Counting them there could turn a sweep the other way, and
+// so change the boards that a seed deals.
+fn link_bytes(level: Level) -> i128 {
+  if level.palette.size <= 4 { return 0 }
+
+  var most: i128 = 0
+  for row in 0..level.height() {
+    var bytes: i128 = 0
+    for column in 0..level.width {
+      links = window.marks(level, row - 1, column).size * window.marks(level, row, column - 2).size
+        * window.marks(level, row, column - 1).size * level.choices(row, column).size
+      bytes += list_bytes(3 * 16 * links)
+    }
+
+    most = max(most, bytes)
+  }
+
+  most
 }
 
 // The size of a table whose counts are of ways to fill this many open cells.
@@ -122,7 +147,16 @@ fn tally_bytes(level: Level, states: Int, open_cells: Int) -> i128 {
 fn list_bytes(bytes: i128) -> i128 { 64 + bytes + min(bytes / 2, 768) + bytes / 64 }
 
 fn digits_needed(level: Level, open_cells: Int) -> i128 {
-  // A choice among three colors takes under 1.6 bits.
-  bits = if level.palette.size == 3 { (open_cells * 8).ceil_div(5) } else { open_cells * 2 }
+  bits = (i128(open_cells) * hundredths_of_a_bit(level.palette.size) + 99) / 100
   bits / counts.digit_bits + 1
+}
+
+// What a choice among this many colors takes, on the high side.
+table hundredths_of_a_bit(colors: ColorCount) -> Int {
+  3 => 160
+  4 => 200
+  5 => 233
+  6 => 259
+  7 => 281
+  8 => 300
 }

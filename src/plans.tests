@@ -1,3 +1,4 @@
+import big
 import ./model { Sketch }
 import ./sweep
 
@@ -24,6 +25,16 @@ test "a refusal names the least memory that's accepted" {
   expect choose(level, :latest_row, 1151) fails :needs_megabytes(1152)
   expect choose(level, :latest_row, 1152) succeeds
   expect choose(level, :every_row, 1152) fails :needs_megabytes(_)
+}
+
+test "a table is allowed as many digits as its counts could have" {
+  colors = each(3..=8)
+  level = open_level(model.letters[..colors], 1, 1)
+  var most = big.Nat.from_u64(1)
+  for open_cells in 0..2000 {
+    expect most.bit_length() <= digits_needed(level, open_cells) * counts.digit_bits
+    most = most.mul(big.Nat.from_u64(u64(colors)))
+  }
 }
 
 test "no amount of memory admits a level whose states don't fit in a digit" {

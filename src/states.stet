@@ -1,5 +1,5 @@
 // What the window's states mean, in terms for claims to use. None of this is built.
-import ./levels { Cell, Level, Tile }
+import ./levels { Cell, Color, Level, Tile }
 import ./window { Mark }
 
 spec fn cell_at(level: Level, row: Int, column: Int) -> Cell {
@@ -30,14 +30,14 @@ pub spec fn is_mark(level: Level, row: Int, column: Int, mark: Mark) -> Bool {
 }
 
 pub spec fn choices_of(level: Level, row: Int, column: Int) -> List<Tile> {
-  claim 1 <= result.size <= 4
+  claim 1 <= result.size <= 8
   claim every tile: Tile {
     result.count_of(tile) == Int(is_choice(level, row, column, tile))
   }
 
   match cell_at(level, row, column) {
     :hole => [none]
-    :open => if level.palette.size == 3 { [0, 1, 2] } else { [0, 1, 2, 3] }
+    :open => range_list(0, level.palette.size).map(color => some(Color(color)))
     :fixed(color) => [color]
   }
 }
@@ -67,7 +67,7 @@ pub spec fn marks_for(level: Level, row: Int, column: Int, tiles: [Tile]) -> Lis
 pub spec fn marks_of(level: Level, row: Int, column: Int) -> List<Mark> {
   opaque
 
-  claim 1 <= result.size <= 8
+  claim 1 <= result.size <= 16
   claim every mark: Mark {
     result.count_of(mark) == Int(is_mark(level, row, column, mark))
   }

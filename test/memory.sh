@@ -44,6 +44,18 @@ expect_all_covered
 draw 'an open square in three colors' RGB 8 ........
 expect_all_covered
 
+draw 'an open square in five colors' RGBYP 5 .....
+expect_all_covered
+
+# With many colors and few columns, the links between states weigh about as much as the tables.
+for colors in RGBYPO RGBYPOW RGBYPOWK; do
+  draw "a level of four columns in $colors" $colors 12 ....
+  expect_all_covered
+done
+
+draw 'a level of three columns in eight colors' RGBYPOWK 40 ...
+expect_all_covered
+
 draw 'a long level with holes and fixed tiles' RGBY 10 ..... .R... ..... ...#. .....
 expect_all_covered
 
