@@ -1,4 +1,5 @@
-// Makes the program's levels and boards from short drawings, with a slash between rows.
+// Makes the program's levels and boards from short drawings, with a slash between rows, and
+// judges how evenly boards were drawn.
 import ./levels { Color, Level }
 import ./model
 import ./rules { Board }
@@ -11,4 +12,11 @@ pub fn from_drawing(rows: model.Drawing) -> Board {
   Board {
     rows: rows.map(row => row.map(letter => model.letters.bytes.find(letter).map(at => Color(at)))),
   }
+}
+
+// A chi-squared test: an even deal is within four standard deviations of the mean.
+pub fn is_even(times_seen: [Int], times_each: Int) -> Bool {
+  chi_squared = F64(times_seen.sum(times => (times - times_each).pow(2))) / F64(times_each)
+  freedom = F64(times_seen.size - 1)
+  chi_squared < freedom + 4.0 * (2.0 * freedom).sqrt()
 }

@@ -39,11 +39,7 @@ test "deals every playable board about as often as any other" {
   }
 
   expect Set.of(seen.keys()) == Set.of(playable)
-
-  // A chi-squared test: an even deal is within four standard deviations of the mean.
-  chi_squared = F64(seen.values().sum(times => (times - times_each).pow(2))) / F64(times_each)
-  freedom = F64(playable.size - 1)
-  expect chi_squared < freedom + 4.0 * (2.0 * freedom).sqrt()
+  expect boards.is_even(seen.values(), times_each)
 }
 
 test "gives up on a level that has no move" {

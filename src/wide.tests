@@ -1,0 +1,36 @@
+import ./boards
+import ./model { Sample, Sketch }
+
+test "a try gives only what the model finds to be a filling" (sketch: Sketch, seed: Int) {
+  sample = sketch.sample()
+  level = levels.parse(sample.text())
+  fillings = Set.of(sample.fillings().map(filling => boards.from_drawing(filling)))
+  var rng = random.new(seed)
+  for _ in 0..50 {
+    if try_filling(level, edit rng) is some(board) { expect fillings.has(board) }
+  }
+}
+
+test "a try is as likely to give one filling as another, and fails no more often than it must" {
+  // Lines can run across and down, and through fixed tiles that come before or after an open cell.
+  (colors, rows) = each(
+    ("RGB", "....."),
+    ("RGB", "././././."),
+    ("RGB", "..R/.../R.R"),
+    ("RGBYP", ".P./#.#/#.#"),
+    ("RGBYPOWK", "..K/##."),
+  )
+
+  sample = Sample { colors, rows: model.drawing(rows) }
+  level = levels.parse(sample.text())
+  fillings = sample.fillings().map(filling => boards.from_drawing(filling))
+  times_each = 100
+
+  var rng = random.new(1), seen = Map<Board, Int>()
+  for _ in 0..colors.size.pow(rows.count(".")) * times_each {
+    if try_filling(level, edit rng) is some(board) { seen.increment(board) }
+  }
+
+  expect Set.of(seen.keys()) == Set.of(fillings)
+  expect boards.is_even(seen.values(), times_each)
+}
