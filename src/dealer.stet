@@ -1,11 +1,12 @@
-// Deals playable boards evenly. Each attempt draws from all of the fillings with equal chances, and
-// a board with no move is thrown away whole. Mending it instead would favor some boards.
+// Deals playable boards evenly. Each attempt gives every filling the same chance, and a board with
+// no move is thrown away whole. Mending it instead would favor some boards.
 import big
 import random { Rng }
 import ./fillings { Fillings }
 import ./levels { Level }
 import ./moves { Move, is_earliest, is_legal }
 import ./rules { Board, fills, is_quiet, lists_fillings }
+import ./wide
 
 // A board, and one of the moves that it offers.
 pub data Deal { board: Board, move: Move }
@@ -14,10 +15,20 @@ pub spec fn is_playable(level: Level, deal: Deal) -> Bool {
   fills(deal.board, level) and is_quiet(deal.board) and is_legal(level, deal.board, deal.move)
 }
 
+// Where the attempts get their boards. Numbered fillings have to be counted first. A wide try needs
+// no count, but can fail by having a line.
+pub type Source = numbered(Fillings) | wide
+
+pub spec fn serves(source: Source, level: Level) -> Bool {
+  if source is :numbered(fillings) {
+    lists_fillings(fillings.boards(), level) and fillings.boards().size > 0
+  }
+}
+
 // Returns none if no attempt gave a playable board, though one may exist.
-pub fn deal(level: Level, fillings: Fillings, max_attempts: Int, edit rng: Rng) -> Deal? {
+pub fn deal(level: Level, source: Source, max_attempts: Int, edit rng: Rng) -> Deal? {
   require max_attempts >= 0
-  proved require lists_fillings(fillings.boards(), level) and fillings.boards().size > 0
+  proved require serves(source, level)
   claim if result is some(dealt) {
     is_playable(level, dealt) and is_earliest(level, dealt.board, dealt.move)
   }
@@ -27,28 +38,47 @@ pub fn deal(level: Level, fillings: Fillings, max_attempts: Int, edit rng: Rng) 
 
   // It never gives up after drawing a board that it could have dealt.
   claim if result is none {
-    every draw(_, _, _) returned board {
-      every move: Move { not is_legal(level, board, move) }
-    }
+    every draw(_, _, _) returned drawn { is_unplayable(level, drawn) }
   }
 
   // It deals the first playable board that it draws, as it was drawn, so it favors none of them.
-  claim if result is some(dealt) { last draw returned board and board == dealt.board }
+  claim if result is some(dealt) { last draw returned some(board) and board == dealt.board }
   claim before draw(_, _, _) {
-    every draw(_, _, _) returned board {
-      every move: Move { not is_legal(level, board, move) }
-    }
+    every draw(_, _, _) returned drawn { is_unplayable(level, drawn) }
   }
 
   for _ in 0..max_attempts {
-    board = draw(level, fillings, edit rng)
+    board = draw(level, source, edit rng) else continue
     if moves.find(level, board) is some(move) { return Deal { board, move } }
   }
 
   none
 }
 
-fn draw(level: Level, fillings: Fillings, edit rng: Rng) -> Board {
+spec fn is_unplayable(level: Level, drawn: Board?) -> Bool {
+  if drawn is some(board) {
+    every move: Move { not is_legal(level, board, move) }
+  }
+}
+
+// Makes one attempt at a filling. Returns none if it had a line.
+fn draw(level: Level, source: Source, edit rng: Rng) -> Board? {
+  proved require serves(source, level)
+  claim if result is some(board) { fills(board, level) and is_quiet(board) }
+  claim match source {
+    :numbered(_) =>
+      draw_numbered.calls.size == 1 and last draw_numbered returned board and result == board
+    :wide =>
+      wide.try_filling.calls.size == 1 and last wide.try_filling returned tried and result == tried
+  }
+
+  match source {
+    :numbered(fillings) => draw_numbered(level, fillings, edit rng)
+    :wide => wide.try_filling(level, edit rng)
+  }
+}
+
+fn draw_numbered(level: Level, fillings: Fillings, edit rng: Rng) -> Board {
   proved require lists_fillings(fillings.boards(), level)
   claim fills(result, level) and is_quiet(result)
 

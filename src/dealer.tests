@@ -7,6 +7,10 @@ fn fillings_of(level: Level) -> Fillings {
   Fillings(plans.choose(level, :every_row, 100) catch _ { panic("a test's level is small") })
 }
 
+fn source_of(level: Level, is_wide: Bool) -> Source {
+  if is_wide { :wide } else { :numbered(fillings_of(level)) }
+}
+
 fn playable_boards(sample: Sample) -> List<Board> {
   sample.fillings().filter(board => sample.has_move(board)).map(board => boards.from_drawing(board))
 }
@@ -19,7 +23,9 @@ test "deals only boards that the model finds playable" (sketch: Sketch, seed: In
 
   var rng = random.new(seed)
   playable = playable_boards(sample)
-  if deal(level, fillings, 20, edit rng) is some(dealt) { expect playable.has(dealt.board) }
+  for source in [Source.numbered(fillings), :wide] {
+    if deal(level, source, 20, edit rng) is some(dealt) { expect playable.has(dealt.board) }
+  }
 }
 
 test "deals every playable board about as often as any other" {
@@ -28,13 +34,13 @@ test "deals every playable board about as often as any other" {
     each(("RGB", "....."), ("RGB", "R../.#./..G"), ("RGBY", "....."), ("RGBY", "Y../.#Y/..G"))
   sample = Sample { colors, rows: model.drawing(rows) }
   level = levels.parse(sample.text())
-  fillings = fillings_of(level)
+  source = source_of(level, is_wide: each(false, true))
   playable = playable_boards(sample)
   times_each = 100
 
   var rng = random.new(1), seen = Map<Board, Int>()
   for _ in 0..playable.size * times_each {
-    dealt = deal(level, fillings, 1000, edit rng) else panic("playable boards are common here")
+    dealt = deal(level, source, 1000, edit rng) else panic("playable boards are common here")
     seen.increment(dealt.board)
   }
 
@@ -45,7 +51,7 @@ test "deals every playable board about as often as any other" {
 test "gives up on a level that has no move" {
   level = level_of(each("...", "../..", "..#..", "#"))
   var rng = random.new(1)
-  expect deal(level, fillings_of(level), 50, edit rng) is none
+  expect deal(level, source_of(level, is_wide: each(false, true)), 50, edit rng) is none
 }
 
 test "a large random number falls evenly in each third of its range" {
@@ -104,10 +110,10 @@ test "with a count of many digits, each cell's colors are dealt as often as its 
   expected = odds.of(plan)
   expect expected.fillings.bit_length() > 64
 
-  fillings = Fillings(plan)
+  (source, attempts) = each((Source.numbered(Fillings(plan)), 10), (Source.wide, 10_000))
   var rng = random.new(1), dealt = List<Board>()
   for _ in 0..2000 {
-    dealt.push(deal(level, fillings, 10, edit rng)?.board else panic("nearly all are playable"))
+    dealt.push(deal(level, source, attempts, edit rng)?.board else panic("nearly all are playable"))
   }
 
   for row, tallies in expected.rows {

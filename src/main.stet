@@ -12,6 +12,7 @@ import ./plans { Keeping, Plan }
 import ./report
 import ./rules { Board, fills, is_quiet, lists_fillings }
 import ./sweep
+import ./wide { fixed_tiles_line_up }
 
 // Apart from the help, all output goes through `print`, and only the three commands call that.
 claim never uses Stdout except [print, cli.read, cli.report]
@@ -37,10 +38,18 @@ data OddsOptions {
 }
 
 data DealOptions {
-  boards: Positive = 1,       // how many boards to deal
-  attempts: Positive = 1000,  // how many fillings to try for each board
-  seed: u64?,                 // deal the same boards as another run with this seed
-  show_move: Bool,            // print a legal move below each board
+  boards: Positive = 1,  // how many boards to deal
+  wide: Bool,            // deal a level of any width, without counting its fillings
+  attempts: Positive?,   // how many tries to allow each board (1,000, or 1,000,000 with --wide)
+  seed: u64?,            // deal the same boards as another run with this seed
+  show_move: Bool,       // print a legal move below each board
+}
+
+const counted_attempts = 1000
+const wide_attempts = 1_000_000  // Most wide tries fail, by having a line.
+
+fn DealOptions.max_attempts(self) -> Positive {
+  @attempts else if @wide { wide_attempts } else { counted_attempts }
 }
 
 DealOptions is cli.Cli { boards as "-n --boards N" }
@@ -96,9 +105,22 @@ fn no_filling() -> Failure {
   Failure { exit: :no_filling, message: "every way to fill this level has a ready-made line" }
 }
 
+// Without a count, that's the only way to be sure that a level has no filling.
+fn refuse_fixed_line(level: Level) {
+  claim fails == fixed_tiles_line_up(level)
+  claim if fails {
+    fails Failure { exit: :no_filling, .. } and has_no_filling(level)
+  }
+
+  if wide.has_fixed_line(level) {
+    fail Failure { exit: :no_filling, message: "this level's fixed tiles already make a line" }
+  }
+}
+
 fn gave_up(dealt: Int, options: DealOptions) -> Failure {
-  message = "no playable board turned up in {options.attempts.with_noun("attempt", "attempts")}, "
-    + "with {dealt} of {options.boards} dealt. More --attempts may still find one"
+  message =
+    "no playable board turned up in {options.max_attempts().with_noun("attempt", "attempts")}, "
+      + "with {dealt} of {options.boards} dealt. More --attempts may still find one"
   Failure { exit: :gave_up, message }
 }
 
@@ -145,22 +167,37 @@ fn print_deals(level: Level, options: DealOptions, max_megabytes: Int) {
           + report.shown(level, deal, options.show_move)
   }
 
-  claim before dealer.deal(_, _, attempts, _) { attempts == options.attempts }
+  claim before dealer.deal(_, _, attempts, _) {
+    attempts == (options.attempts else if options.wide { 1_000_000 } else { 1000 })
+  }
+
   claim if succeeds { print.calls.size == options.boards and print never failed }
 
   // Running out of attempts is never reported as there being no board.
   claim if fails Failure { exit: :no_filling, .. } { has_no_filling(level) }
   claim (fails Failure { exit: :gave_up, .. }) == dealer.deal returned none
 
-  fillings = Fillings(plan_sweep(level, :every_row, max_megabytes))
-  if fillings.count().is_zero() { fail no_filling() }
+  // With --wide it refuses no level for its size, and just those whose fixed tiles make a line.
+  claim if options.wide {
+    plan_sweep never called
+      and (fails Failure { exit: :no_filling, .. }) == fixed_tiles_line_up(level)
+  }
+
+  source: dealer.Source = if options.wide {
+    refuse_fixed_line(level)
+    :wide
+  } else {
+    fillings = Fillings(plan_sweep(level, :every_row, max_megabytes))
+    if fillings.count().is_zero() { fail no_filling() }
+    :numbered(fillings)
+  }
 
   var rng = random.new(options.seed else fresh_seed())
   for dealt in 0..options.boards {
     invariant print.calls.size == dealt and dealer.deal.calls.size == dealt
 
     deal =
-      dealer.deal(level, fillings, options.attempts, edit rng) else fail gave_up(dealt, options)
+      dealer.deal(level, source, options.max_attempts(), edit rng) else fail gave_up(dealt, options)
     separator = if dealt == 0 { "" } else { "\n" }
     print("{separator}{report.deal_text(level, deal, options.show_move)}")
   }

@@ -101,10 +101,11 @@ fn expect_playable(sample: Sample, fillings: [model.Drawing], printed: Str) {
   expect sample.is_move(board, y, x, y + Int(direction == "down"), x + Int(direction == "right"))
 }
 
-fn expect_model_deals(sample: Sample) {
+fn expect_model_deals(sample: Sample, is_wide: Bool) {
   fillings = sample.fillings()
-  dealt = run_command("deal - -n 3 --seed 7 --show-move", input: sample.text())
-  if fillings.is_empty() {
+  options = if is_wide { " --wide --attempts 5000" } else { "" }
+  dealt = run_command("deal - -n 3 --seed 7 --show-move{options}", input: sample.text())
+  if (if is_wide { sample.has_fixed_line() } else { fillings.is_empty() }) {
     expect (dealt.exit_code, dealt.stdout) == (3, "")
   } else if not fillings.any(board => sample.has_move(board)) {
     expect (dealt.exit_code, dealt.stdout) == (1, "")
@@ -117,19 +118,21 @@ fn expect_model_deals(sample: Sample) {
 }
 
 test "prints playable boards for a generated level, if it has any" (sketch: Sketch) with scenarios {
-  with_tool(() => expect_model_deals(sketch.sample()))
+  with_tool(() => for is_wide in [false, true] { expect_model_deals(sketch.sample(), is_wide) })
 }
 
 test "prints playable boards for the chosen levels that have any" with scenarios {
-  with_tool(() => for sample in model.chosen_samples() { expect_model_deals(sample) })
+  is_wide = each(false, true)
+  with_tool(() => for sample in model.chosen_samples() { expect_model_deals(sample, is_wide) })
 }
 
 test "a seed repeats a deal, and a run without one says which it took" with scenarios {
+  command = each("deal garden -n 2", "deal garden -n 2 --wide")
   with_tool(() => {
-    first = run_command("deal garden -n 2")
+    first = run_command(command)
     seed = first.stderr.trim().trim_prefix("quiet-boards: dealing with --seed ")
-    expect run_command("deal garden -n 2 --seed {seed}") == CommandResult { stdout: first.stdout }
-    expect run_command("deal garden -n 2").stdout != first.stdout
+    expect run_command("{command} --seed {seed}") == CommandResult { stdout: first.stdout }
+    expect run_command(command).stdout != first.stdout
   })
 }
 
@@ -146,6 +149,56 @@ test "when the attempts run out, it doesn't say that no playable board exists" w
     expect unlucky.exit_code == 1
     dealt = unlucky.stdout.split_text("\n\n").size
     expect unlucky.stderr.contains("in 10 attempts, with {dealt} of 50 dealt")
+  })
+}
+
+test "--wide deals the only playable board, with its move" with scenarios {
+  level = "colors RGBY\n##GG\n##GG\nRR..\n##BB\n##BB\n"
+  board = "##GG\n##GG\nRRYR\n##BB\n##BB\nswap row 3, column 3 right\n"
+  with_tool(() => {
+    expect run_command("deal - --wide -n 2 --seed 7 --show-move", input: level)
+      == CommandResult { stdout: "{board}\n{board}" }
+  })
+}
+
+test "--wide deals a level that's too wide to sweep, whatever --memory says" with scenarios {
+  level = "colors RGBYPO\n" + "............\n".repeat(12)
+  with_tool(() => {
+    dealt = run_command("deal - --wide --seed 1 --memory 1", input: level)
+    expect (dealt.exit_code, dealt.stderr) == (0, "")
+    expect dealt == run_command("deal - --wide --seed 1", input: level)
+
+    board = dealt.stdout.lines().map(line => copy line.bytes)
+    expect board.map(row => row.size) == List.filled(12, 12)
+    expect not model.has_line(board)
+  })
+}
+
+test "--wide runs out of attempts on a level with no filling, and claims no more" with scenarios {
+  level = "colors RGB\nRR.GG\n##B##\n##B##\n"
+  with_tool(() => {
+    expect run_command("deal - --wide --seed 1 --attempts 50", input: level) == refusal(
+      1,
+      "no playable board turned up in 50 attempts, with 0 of 1 dealt. More --attempts may still find one",
+    )
+  })
+}
+
+test "--wide keeps the boards that it dealt before its attempts ran out" with scenarios {
+  with_tool(() => {
+    unlucky = run_command("deal garden --wide -n 500 --attempts 12 --seed 1")
+    expect unlucky.exit_code == 1 and unlucky.stdout != ""
+    dealt = unlucky.stdout.split_text("\n\n").size
+    expect unlucky.stderr.contains("in 12 attempts, with {dealt} of 500 dealt")
+    expect run_command("deal garden --wide -n {dealt} --seed 1").stdout == unlucky.stdout
+  })
+}
+
+test "--wide exits with 3 if the fixed tiles make a line" with scenarios {
+  level = "colors RGBYPO\n" + ".........\n".repeat(6) + "........O\n".repeat(3)
+  with_tool(() => {
+    expect run_command("deal - --wide --seed 1", input: level)
+      == refusal(3, "this level's fixed tiles already make a line")
   })
 }
 

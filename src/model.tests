@@ -90,6 +90,8 @@ pub fn has_line(rows: Drawing) -> Bool {
   false
 }
 
+pub fn Sample.has_fixed_line(self) -> Bool { has_line(@rows.map(row => row.replace(".", "#"))) }
+
 // Tries every color in every open cell, and keeps the boards that have no line.
 pub fn Sample.fillings(self) -> List<Drawing> {
   var found = List<Drawing>(), board = copy @rows

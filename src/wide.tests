@@ -1,6 +1,11 @@
 import ./boards
 import ./model { Sample, Sketch }
 
+test "finds a line of fixed tiles just where the model does" (sketch: Sketch) {
+  sample = sketch.sample()
+  expect has_fixed_line(levels.parse(sample.text())) == sample.has_fixed_line()
+}
+
 test "a try gives only what the model finds to be a filling" (sketch: Sketch, seed: Int) {
   sample = sketch.sample()
   level = levels.parse(sample.text())

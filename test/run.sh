@@ -26,6 +26,9 @@ diff expected out
 expect_exit 1 "$PROGRAM" deal in
 expect_text err 'no playable board turned up in 1,000 attempts'
 
+expect_exit 1 "$PROGRAM" deal in --wide
+expect_text err 'no playable board turned up in 1,000,000 attempts'
+
 if [ -w /dev/full ]; then
   expect_exit 4 sh -c '"$PROGRAM" count in > /dev/full'
   expect_text err 'the output is incomplete'
