@@ -20,3 +20,9 @@ pub fn is_even(times_seen: [Int], times_each: Int) -> Bool {
   freedom = F64(times_seen.size - 1)
   chi_squared < freedom + 4.0 * (2.0 * freedom).sqrt()
 }
+
+// Five standard deviations are passed by chance less than once in a million tries.
+pub fn is_likely(times: Int, tries: Int, chance: F64) -> Bool {
+  mean = F64(tries) * chance
+  (F64(times) - mean).abs() <= 5.0 * (mean * (1.0 - chance)).sqrt()
+}

@@ -1,4 +1,4 @@
-import ./boards { level_of }
+import ./boards { is_likely, level_of }
 import ./model { Sample, Sketch }
 import ./odds
 import ./plans
@@ -73,12 +73,6 @@ test "a random number reaches every value below a limit at the edge of a byte" {
   }
 
   expect seen == Set.of(List.filled_by(limit, number => big.Nat.from_u64(u64(number))))
-}
-
-// Five standard deviations are passed by chance less than once in a million tries.
-fn is_likely(times: Int, tries: Int, chance: F64) -> Bool {
-  mean = F64(tries) * chance
-  (F64(times) - mean).abs() <= 5.0 * (mean * (1.0 - chance)).sqrt()
 }
 
 test "each bit of a large random number is a fair coin, and no two go together" {
