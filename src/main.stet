@@ -4,6 +4,7 @@ import io
 import random
 import system
 import ./dealer
+import ./estimates
 import ./fillings { Fillings }
 import ./levels { Level }
 import ./moves { is_earliest }
@@ -14,9 +15,17 @@ import ./rules { Board, fills, is_quiet, lists_fillings }
 import ./sweep
 import ./wide { fixed_tiles_line_up }
 
-// Apart from the help, all output goes through `print`, and only the three commands call that.
+// Apart from the help, all output goes through `print`, and only the commands call that.
 claim never uses Stdout except [print, cli.read, cli.report]
-claim never uses Stdout except [print_count, print_odds, print_deals, cli.read, cli.report]
+
+claim never uses Stdout except [
+  print_count,
+  print_odds,
+  print_estimate,
+  print_deals,
+  cli.read,
+  cli.report,
+]
 
 // Counts and deals the ways to fill a tile-matching level with no three of one color in a line.
 // LEVEL is a file, or - for standard input. It has a line such as "colors RGB", and then the rows,
@@ -34,8 +43,16 @@ type Command =
   | deal(level: cli.FileOrDash, DealOptions)  // print random fillings that have a legal move
 
 data OddsOptions {
-  exact: Bool,  // print numbers of fillings, and not percentages
+  exact: Bool,          // print numbers of fillings, and not percentages
+  wide: Bool,           // estimate the odds from a sample, for a level of any width
+  samples: Positive?,   // with --wide, how many fillings to sample (10,000 by default)
+  attempts: Positive?,  // with --wide, how many tries to allow each filling (1,000,000 by default)
+  seed: u64?,           // with --wide, draw the same sample as another run with this seed
 }
+  where not (wide and exact), "--wide only estimates, so it can't be used with --exact",
+    wide or samples is none, "--samples needs --wide",
+    wide or attempts is none, "--attempts needs --wide",
+    wide or seed is none, "--seed needs --wide"
 
 data DealOptions {
   boards: Positive = 1,  // how many boards to deal
@@ -45,6 +62,7 @@ data DealOptions {
   show_move: Bool,       // print a legal move below each board
 }
 
+const default_samples = 10_000
 const counted_attempts = 1000
 const wide_attempts = 1_000_000  // Most wide tries fail, by having a line.
 
@@ -155,6 +173,38 @@ fn print_odds(level: Level, options: OddsOptions, max_megabytes: Int) {
   print(report.odds_text(level, found, options.exact))
 }
 
+fn print_estimate(level: Level, options: OddsOptions) {
+  claim before estimates.of(sampled, samples, attempts, _) {
+    sampled == level
+      and samples == (options.samples else 10_000)
+      and attempts == (options.attempts else 1_000_000)
+  }
+
+  claim before report.estimate_text(drawn, estimate) {
+    drawn == level and last estimates.of returned found and estimate == found
+  }
+
+  claim before print(text) {
+    last report.estimate_text returned written and text == written
+  }
+
+  claim if succeeds { print.calls.size == 1 and print never failed }
+  claim (fails Failure { exit: :no_filling, .. }) == fixed_tiles_line_up(level)
+  claim (fails Failure { exit: :gave_up, .. }) == estimates.of failed _
+
+  refuse_fixed_line(level)
+  samples = options.samples else default_samples
+  attempts = options.attempts else wide_attempts
+  var rng = random.new(options.seed else fresh_seed())
+  estimate = estimates.of(level, samples, attempts, edit rng) catch e {
+    message = "no filling turned up in {attempts.with_noun("attempt", "attempts")}, "
+      + "with {e.sampled} of {samples} sampled. More --attempts may still find one"
+    fail Failure { exit: :gave_up, message }
+  }
+
+  print(report.estimate_text(level, estimate))
+}
+
 fn print_deals(level: Level, options: DealOptions, max_megabytes: Int) {
   // It prints each board that it deals, once, and nothing else.
   claim before print(text) {
@@ -203,7 +253,7 @@ fn print_deals(level: Level, options: DealOptions, max_megabytes: Int) {
   }
 }
 
-// Tells the user the seed, so that they can repeat the deal.
+// Tells the user the seed, so that they can repeat the run.
 fn fresh_seed() -> u64 {
   seed = Random.bytes(8).load_le64(0)
   io.print_error("quiet-boards: dealing with --seed {seed}")
@@ -219,6 +269,15 @@ fn run(options: Options) {
   claim before print_odds(level, given, _) {
     options.command is :odds(_, asked)
       and given == asked
+      and not asked.wide
+      and last read_level returned drawn
+      and level == drawn
+  }
+
+  claim before print_estimate(level, given) {
+    options.command is :odds(_, asked)
+      and given == asked
+      and asked.wide
       and last read_level returned drawn
       and level == drawn
   }
@@ -231,14 +290,20 @@ fn run(options: Options) {
   }
 
   claim if succeeds {
-    print_count.calls.size + print_odds.calls.size + print_deals.calls.size == 1
+    print_count.calls.size
+          + print_odds.calls.size
+          + print_estimate.calls.size
+          + print_deals.calls.size
+        == 1
       and print_count never failed
       and print_odds never failed
+      and print_estimate never failed
       and print_deals never failed
   }
 
   match options.command {
     :count(file) => print_count(read_level(file), options.memory)
+    :odds(file, odds_options) if odds_options.wide => print_estimate(read_level(file), odds_options)
     :odds(file, odds_options) => print_odds(read_level(file), odds_options, options.memory)
     :deal(file, deal_options) => print_deals(read_level(file), deal_options, options.memory)
   }

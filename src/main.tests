@@ -126,8 +126,8 @@ test "prints playable boards for the chosen levels that have any" with scenarios
   with_tool(() => for sample in model.chosen_samples() { expect_model_deals(sample, is_wide) })
 }
 
-test "a seed repeats a deal, and a run without one says which it took" with scenarios {
-  command = each("deal garden -n 2", "deal garden -n 2 --wide")
+test "a seed repeats a run, and one without a seed says which it took" with scenarios {
+  command = each("deal garden -n 2", "deal garden -n 2 --wide", "odds garden --wide --samples 50")
   with_tool(() => {
     first = run_command(command)
     seed = first.stderr.trim().trim_prefix("quiet-boards: dealing with --seed ")
@@ -197,8 +197,137 @@ test "--wide keeps the boards that it dealt before its attempts ran out" with sc
 test "--wide exits with 3 if the fixed tiles make a line" with scenarios {
   level = "colors RGBYPO\n" + ".........\n".repeat(6) + "........O\n".repeat(3)
   with_tool(() => {
-    expect run_command("deal - --wide --seed 1", input: level)
+    expect run_command("{each("deal", "odds")} - --wide --seed 1", input: level)
       == refusal(3, "this level's fixed tiles already make a line")
+  })
+}
+
+test "an estimate marks an open cell with ~, even if its color is forced" with scenarios {
+  level = "colors RGBYP\n##B##\n##B##\nRR.GG\n##Y##\n##Y##\n"
+  estimate = """
+    Estimated from a sample of 1200
+
+    Percent with R:
+       #     #     0     #     #
+       #     #     0     #     #
+     100   100  ~0.0     0     0
+       #     #     0     #     #
+       #     #     0     #     #
+
+    Percent with G:
+       #     #     0     #     #
+       #     #     0     #     #
+       0     0  ~0.0   100   100
+       #     #     0     #     #
+       #     #     0     #     #
+
+    Percent with B:
+       #     #   100     #     #
+       #     #   100     #     #
+       0     0  ~0.0     0     0
+       #     #     0     #     #
+       #     #     0     #     #
+
+    Percent with Y:
+       #     #     0     #     #
+       #     #     0     #     #
+       0     0  ~0.0     0     0
+       #     #   100     #     #
+       #     #   100     #     #
+
+    Percent with P:
+         #       #       0       #       #
+         #       #       0       #       #
+         0       0  ~100.0       0       0
+         #       #       0       #       #
+         #       #       0       #       #
+
+    """
+  with_tool(() => {
+    expect run_command("odds - --wide --samples 1200 --seed 3", input: level)
+      == CommandResult { stdout: estimate }
+  })
+}
+
+test "a sample of one shows a filling of a generated level" (sketch: Sketch) with scenarios {
+  sample = sketch.sample()
+  fillings = sample.fillings()
+  with_tool(() => {
+    printed =
+      run_command("odds - --wide --samples 1 --attempts 5000 --seed 1", input: sample.text())
+    if fillings.is_empty() {
+      expect (printed.exit_code, printed.stdout)
+        == (if sample.has_fixed_line() { 3 } else { 1 }, "")
+    } else {
+      expect printed.exit_code == 0
+      lines = unpadded(printed.stdout)
+      expect fillings.any(board => lines == unpadded(estimate_from(sample, board)))
+    }
+  })
+}
+
+fn estimate_from(sample: Sample, board: model.Drawing) -> Text {
+  var text = "Estimated from a sample of 1\n"
+  for color in sample.colors.bytes {
+    text.add("\nPercent with {Char(color)}:\n")
+    for y, row in sample.rows {
+      for x, cell in row {
+        percent = if board[y][x] == color { 100 } else { 0 }
+        text.add(match cell {
+          '#' => " #"
+          '.' => " ~{percent}.0"
+          else => " {percent}"
+        })
+      }
+
+      text.add("\n")
+    }
+  }
+
+  text
+}
+
+test "an estimate takes 10,000 samples by default, whatever --memory says" with scenarios {
+  level = "colors RGBYPOWK\n" + "......\n".repeat(6)
+  with_tool(() => {
+    printed = run_command("odds - --wide --seed 1 --memory 1", input: level)
+    expect (printed.exit_code, printed.stderr) == (0, "")
+    expect printed.stdout.starts_with("Estimated from a sample of 10000\n\nPercent with R:\n~1")
+  })
+}
+
+test "when a sample's attempts run out, no estimate is printed" with scenarios {
+  with_tool(() => {
+    expect run_command(
+      "odds - --wide --seed 1 --attempts 50",
+      input: "colors RGB\nRR.GG\n##B##\n##B##\n",
+    )
+      == refusal(
+        1,
+        "no filling turned up in 50 attempts, with 0 of 10000 sampled. More --attempts may still find one",
+      )
+
+    unlucky = run_command("odds garden --wide --seed 1 --attempts 12")
+    expect (unlucky.exit_code, unlucky.stdout) == (1, "")
+    expect not unlucky.stderr.contains("with 0 of")
+  })
+}
+
+test "refuses options that don't go together" with scenarios {
+  (command, reason) = each(
+    ("odds garden --wide --exact", "can't be used with --exact"),
+    ("count garden --wide", "unknown option --wide"),
+    ("odds garden --samples 10000", "--samples needs --wide"),
+    ("odds garden --exact --seed 1", "--seed needs --wide"),
+    ("odds garden --attempts 1000000", "--attempts needs --wide"),
+    ("odds garden --wide --samples 0", "--samples"),
+    ("odds garden --wide --attempts 0", "--attempts"),
+  )
+
+  with_tool(() => {
+    refused = run_command(command)
+    expect (refused.exit_code, refused.stdout) == (2, "")
+    expect refused.stderr.contains(reason)
   })
 }
 

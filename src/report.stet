@@ -1,7 +1,8 @@
 // The text that the command prints.
 import big
 import ./dealer { Deal, is_playable }
-import ./levels { Level, Tile }
+import ./estimates { Estimate }
+import ./levels { Cell, Level, Tile }
 import ./moves { Move }
 import ./odds { Odds }
 import ./rules { Board, fills }
@@ -93,16 +94,60 @@ pub fn odds_text(level: Level, found: Odds, is_exact: Bool) -> Text {
   require not found.fillings.is_zero()
 
   var text = "Fillings with no line: {found.fillings}\n"
-  for color, letter in level.palette {
-    text.add("\n{if is_exact { "Fillings" } else { "Percent" }} with {Char(letter)}:\n")
-    text.add(aligned(List.filled_by(level.height(), row => List.filled_by(level.width, column => {
-      if level.cell(row, column) is :hole { return "#" }
+  add_grids(
+    edit text,
+    level,
+    if is_exact { "Fillings" } else { "Percent" },
+    (row, column, color) => {
       count = found.rows[row][column][color]
       if is_exact { count.decimal() } else { percent(count, found.fillings) }
-    }))))
-  }
+    },
+  )
 
   text
+}
+
+// Shows the sample's size, and then a grid for each color with its share of the sample in each
+// cell.
+pub fn estimate_text(level: Level, estimate: Estimate) -> Text {
+  var text = "Estimated from a sample of {estimate.samples}\n"
+  add_grids(edit text, level, "Percent", (row, column, color) => {
+    sampled_percent(
+      level.cell(row, column),
+      color,
+      estimate.rows[row][column][color],
+      estimate.samples,
+    )
+  })
+
+  text
+}
+
+// Adds a grid for each color. `entry` is given a row, a column and a color, but never a hole's.
+fn add_grids(edit text: Text, level: Level, unit: Str, entry: fn(Int, Int, Int) -> Text) {
+  for color, letter in level.palette {
+    text.add("\n{unit} with {Char(letter)}:\n")
+    text.add(aligned(List.filled_by(level.height(), row => List.filled_by(level.width, column => {
+      if level.cell(row, column) is :hole { "#" } else { entry(row, column, color) }
+    }))))
+  }
+}
+
+// Only a fixed tile's odds are known. A color that's in all of the sample, or none of it, needn't
+// be certain or impossible.
+fn sampled_percent(cell: Cell, color: Int, times: Int, samples: Int) -> Text {
+  claim if cell is :fixed(own) {
+    result == if own == color { "100" } else { "0" }
+  } else {
+    result.starts_with("~")
+  }
+
+  if cell is :fixed(own) {
+    return if own == color { "100" } else { "0" }
+  }
+
+  tenths = times.mul_div(1000, samples, :half_even) else panic("a sample isn't empty")
+  "~{tenths / 10}.{tenths % 10}"
 }
 
 // Rounds to a tenth, but shows 0 and 100 only for what's impossible or certain.
