@@ -95,7 +95,8 @@ fn read_level(file: cli.FileOrDash) -> Level {
   }
 }
 
-fn plan_sweep(level: Level, keeping: Keeping, max_megabytes: Int) -> Plan {
+// `advice` goes on the end of a refusal.
+fn plan_sweep(level: Level, keeping: Keeping, max_megabytes: Int, advice: Str = "") -> Plan {
   plans.choose(level, keeping, max_megabytes) catch e {
     message = match e {
       :too_wide => "this level is too wide to sweep in either direction"
@@ -103,7 +104,7 @@ fn plan_sweep(level: Level, keeping: Keeping, max_megabytes: Int) -> Plan {
         "this level needs about {needed} MB, and --memory allows {max_megabytes}"
     }
 
-    fail Failure { exit: :bad_input, message }
+    fail Failure { exit: :bad_input, message: message + advice }
   }
 }
 
@@ -168,7 +169,8 @@ fn print_odds(level: Level, options: OddsOptions, max_megabytes: Int) {
   claim if succeeds { print.calls.size == 1 and print never failed }
   claim if fails Failure { exit: :no_filling, .. } { has_no_filling(level) }
 
-  found = odds.of(plan_sweep(level, :every_row_and_tally, max_megabytes))
+  advice = ". With --wide, its odds can be estimated instead"
+  found = odds.of(plan_sweep(level, :every_row_and_tally, max_megabytes, advice))
   if found.fillings.is_zero() { fail no_filling() }
   print(report.odds_text(level, found, options.exact))
 }
@@ -237,7 +239,8 @@ fn print_deals(level: Level, options: DealOptions, max_megabytes: Int) {
     refuse_fixed_line(level)
     :wide
   } else {
-    fillings = Fillings(plan_sweep(level, :every_row, max_megabytes))
+    advice = ". With --wide, it can be dealt without a count"
+    fillings = Fillings(plan_sweep(level, :every_row, max_megabytes, advice))
     if fillings.count().is_zero() { fail no_filling() }
     :numbered(fillings)
   }

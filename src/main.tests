@@ -408,6 +408,22 @@ test "refuses a level that's too large" with scenarios {
   })
 }
 
+test "odds and deal suggest --wide for a level that's too large" with scenarios {
+  (command, advice) = each(
+    ("odds -", "With --wide, its odds can be estimated instead"),
+    ("deal - --seed 1", "With --wide, it can be dealt without a count"),
+  )
+
+  with_tool(() => {
+    expect run_command(command, input: "colors RGBYPO\n" + "............\n".repeat(12))
+      == refusal(2, "this level is too wide to sweep in either direction. {advice}")
+
+    refused = run_command(command, input: "colors RGBY\n" + ".........\n".repeat(9))
+    expect (refused.exit_code, refused.stdout) == (2, "")
+    expect refused.stderr.ends_with("MB, and --memory allows 4000. {advice}\n")
+  })
+}
+
 test "a reader that goes away ends the tool with 141" with scenarios {
   with_tool(() => {
     process = start_command("count strip")
