@@ -96,8 +96,7 @@ fn candidates(level: Level, row: Int, above: [Mark], before: ProofOnly<Size>) ->
     invariant states_in(found) == row_starts(level, row, before, column)
       and end_at(level, row, column, found)
 
-    radix = window.marks(level, row, column).size
-    placements = window.placements(level, row, column, above[column])
+    (radix, placements) = cell_digits(level, row, column, above[column])
     spec options = options_at(level, row, before, column)
     proof listing.row_starts_are_in_range(level, row, before, column)
     prove span(level, row, 0, column + 1) <= u32.max_value() by {
@@ -120,6 +119,15 @@ fn candidates(level: Level, row: Int, above: [Mark], before: ProofOnly<Size>) ->
   }
 
   found
+}
+
+// Returns how many digits a cell has, and the ways to fill it below this mark.
+fn cell_digits(level: Level, row: Size, column: Size, above: Mark) -> (Size, List<Placement>) {
+  claim result.0 == radix_of(level, row, column)
+    and window.are_placements(level, row, column, above, result.1)
+  claim never panics
+
+  (window.marks(level, row, column).size, window.placements(level, row, column, above))
 }
 
 // Adds a longer candidate for each placement that makes no line in the row.
