@@ -1,0 +1,37 @@
+#!/bin/sh
+# Runs --wide on full-size levels, each of which has to take under 5 seconds and 100 MB.
+set -eu
+
+if ! /usr/bin/time -f %M -o used true 2> /dev/null; then
+  echo 'measuring a run needs GNU time' > "$SKIP_FILE"
+  exit 0
+fi
+
+# Runs a command on an open square, given its colors and its side, and saves its output in out. The
+# time is the processor's, since other scripts run beside this one.
+expect_quick() {
+  echo "colors $2" > level
+  for _ in $(seq "$3"); do printf "%$3s\n" | tr ' ' .; done >> level
+  /usr/bin/time -f '%U %S %M' -o used "$PROGRAM" $1 level --wide --seed 1 > out
+  awk '{ exit !($1 + $2 < 5 && $3 * 1024 < 100e6) }' used \
+    || { echo "$1, $3 by $3 in $2: used $(cat used) (user s, system s, KB)"; exit 1; }
+}
+
+expect_boards() {
+  expect_quick 'deal -n 100' "$1" "$2"
+
+  # With a board on each line of a file, a cell is a side's length from the one below it.
+  awk -v RS= '{ gsub("\n", ""); print }' out > joined
+  test "$(sort -u joined | grep -cxE "[$1]{$(($2 * $2))}")" = 100
+  test "$(grep -c '\(.\)\1\1' out)" = 0
+  test "$(grep -c "\(.\).\{$(($2 - 1))\}\1.\{$(($2 - 1))\}\1" joined)" = 0
+}
+
+for colors in RGBYP RGBYPO RGBYPOW RGBYPOWK; do expect_boards $colors 12; done
+expect_boards RGBY 10
+
+# No color is special, so each has a fifth of each of the 81 cells. Five standard deviations of a
+# sample of 10,000 are two points.
+expect_quick odds RGBYP 9
+test "$(head -n 1 out)" = 'Estimated from a sample of 10000'
+test "$(tr ' ' '\n' < out | grep -cxE '~(18|19|20|21)\.[0-9]')" = 405
