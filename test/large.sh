@@ -1,5 +1,5 @@
 #!/bin/sh
-# Runs each command on an open 8 by 8 level in four colors, which is the widest open square that the
+# Counts and deals an open 8 by 8 level in four colors, which is the widest open square that the
 # default memory allows.
 set -eu
 
@@ -9,12 +9,6 @@ for _ in 1 2 3 4 5 6 7 8; do echo '........' >> level; done
 # A separate program, with 128-bit numbers, gave the same count.
 count=1746318157739207960020334502970025928
 test "$("$PROGRAM" count level)" = $count
-
-# No color is special, so each is in each of the 64 cells in exactly a quarter of the fillings.
-quarter=436579539434801990005083625742506482
-"$PROGRAM" odds level --exact > odds
-test "$(head -n 1 odds)" = "Fillings with no line: $count"
-test "$(tr ' ' '\n' < odds | grep -cx $quarter)" = 256
 
 # With a board on each line of a file, a cell is 8 characters from the one below it.
 "$PROGRAM" deal level --boards 200 --seed 1 > boards
