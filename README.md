@@ -2,7 +2,8 @@
 
 A tile-matching level has to open with no three of one color in a line. Given a narrow level with
 holes and fixed tiles, this command counts the ways to fill it so, reports each cell's color odds,
-and deals boards evenly from those that also offer a move.
+and deals boards evenly from those that also offer a move. With `--wide` it deals full-size levels
+just as evenly, and estimates their odds.
 
 ## Running it
 
@@ -50,20 +51,76 @@ its second cell in 27.3% of its fillings, and in every dealt board.
 |-|-|-|
 | `--exact` | odds | Prints numbers of fillings, and not percentages |
 | `-n`, `--boards N` | deal | Deals N boards, with a blank line between them |
-| `--attempts N` | deal | Tries up to N fillings for each board (1,000 by default) |
-| `--seed N` | deal | Repeats a deal. Without it, the seed is printed on standard error |
+| `--wide` | odds, deal | Works without a count, at any width. The odds are then estimates, so not `--exact` |
+| `--samples N` | odds `--wide` | Estimates from N fillings (10,000 by default) |
+| `--attempts N` | deal, odds `--wide` | Allows N tries for each board or filling (1,000 by default, or 1,000,000 with `--wide`) |
+| `--seed N` | deal, odds `--wide` | Repeats a run. Without it, the seed is printed on standard error |
 | `--show-move` | deal | Prints a legal move below each board |
-| `--memory MB` | all | Refuses a level whose sweep would need more (4,000 by default). Printed text is extra |
+| `--memory MB` | all | Refuses a level whose sweep would need more (4,000 by default). Printed text is extra. It has no effect with `--wide` |
 
 It exits with 1 if the attempts ran out, though a playable board may exist. It exits with 2 for a
 bad option, or a level that's unreadable or too large, with 3 if every filling has a line (`count`
 just prints 0), and with 4 if output was lost. A closed pipe, as after `| head`, ends it with 141.
+With `--wide`, 3 means just that the fixed tiles alone make a line, and any other level with no
+filling runs out of attempts.
 
-## How wide a level can be
+## Full-size levels
+
+Choose `--wide` when `odds` or `deal` refuses a level as too large, or is too slow. Its boards are
+exactly as fair, though a seed gives different ones. You give up the count and the exact odds. Do
+without it for a long, narrow level, which the sweep handles easily and `--wide` may not.
+levels/meadow.txt is 9 by 9, in six colors:
+
+    $ tmp/quiet-boards deal levels/meadow.txt --wide --seed 1 --show-move
+    ##ROYGG##
+    #GOPGBOG#
+    GGOGBGPBP
+    OBGRGRGRG
+    RBGB#OYPO
+    BRYBPBGPR
+    RBBGBOBOP
+    #YBBPRGR#
+    ##PRYOG##
+    swap row 1, column 3 right
+
+    $ tmp/quiet-boards odds levels/meadow.txt --wide --seed 1 | head -n 7
+    Estimated from a sample of 10000
+
+    Percent with R:
+        #      #  ~16.7  ~16.2  ~16.1  ~16.8  ~16.3      #      #
+        #  ~16.9  ~16.8  ~14.8  ~16.6  ~14.8  ~15.6  ~16.7      #
+    ~17.3  ~17.2  ~17.2  ~12.4  ~17.8  ~12.6  ~16.6  ~16.8  ~16.6
+    ~16.9  ~13.8  ~15.3    100   ~0.0    100  ~14.8  ~15.1  ~17.9
+
+**One try** gives every open cell one of the colors, each as likely as the others. If that makes a
+line, the whole board is thrown away, and `deal` also throws away one with no move. Nothing is
+mended, so no board is favored.
+
+**It stops being practical** when nearly every try has a line, which depends on a level's area and
+not its width. These are the largest open squares that it handles well:
+
+| Colors | 3 | 4 | 5 | 6 | 7 | 8 |
+|-|-|-|-|-|-|-|
+| Side, for 100 boards in under 10 s | 9 | 11 | 14 | 16 | 18 | 21 |
+| Side, for the odds in about 10 s or less | 7 | 9 | 11 | 13 | 15 | 16 |
+
+One more cell on a side takes from 2 to over 20 times the tries, the most in three colors, so past
+the first row's sizes the default attempts often run out. Holes help, and pairs of fixed tiles
+hinder. An open 12 by 12 in five colors takes 0.2 s for 100 boards, and an open 9 by 9 takes 0.4 s
+for its odds, each in a few megabytes at most. A level with no move uses up all of its tries, which
+takes about 20 s for a 12 by 12 of small islands.
+
+**An estimate is likely to be off** by less than 100/√N percentage points with N samples: at least
+19 figures in 20 are that close. That's 1 point by default, and 0.1 for a million samples. A grid
+has many figures, so expect a few to be further off, though hardly ever by over twice as much. A `~`
+marks every estimate. `~0.0` doesn't mean impossible, and `~100.0` doesn't mean certain.
+
+## How wide a level can be without `--wide`
 
 The sweep remembers one cell of each column, and goes down or across, whichever is cheaper. Each
-extra open column costs about six times as much in three colors, and eight times in four. Holes and
-fixed tiles make the sweep cheaper. These are for levels with every cell open:
+extra open column costs about six times as much in three colors, eight times in four, and so on up
+to sixteen in eight. Holes and fixed tiles make the sweep cheaper. These are for levels with every
+cell open:
 
 | Level | `count`, or `deal` of 100 | `odds` | Peak memory |
 |-|-|-|-|
@@ -71,6 +128,8 @@ fixed tiles make the sweep cheaper. These are for levels with every cell open:
 | 7 by 7, four colors | 0.5 s | 1.2 s | 160 MB |
 | 9 by 9, three colors | 4 s | 8 s | 1 GB |
 | 8 by 8, four colors | 6 s | 13 s | 1.5 GB |
+
+The default memory allows every command an open 7 by 7 in five colors, and a 6 by 6 in six to eight.
 
 Each attempt at a deal also lists the ways to fill each row, which is slow if holes have let a wide
 level fit. In four colors, a ring of 12 by 12 is counted in a second, but takes 0.2 s for each
@@ -93,28 +152,41 @@ way.
   Writing them out, as grids or percentages, is only tested.
 - Each filling has exactly one number below the count, and each such number gives its filling and
   never a panic.
-- Each attempt takes the filling of one random number below the count, and the first that has a move
-  is dealt unchanged. So dealing is as even as those numbers are, which is only tested.
+- Without `--wide`, each attempt takes the filling of one random number below the count, and the
+  first that has a move is dealt unchanged. So dealing is as even as those numbers are, which is only
+  tested.
+- With `--wide`, a try colors each open cell by one random number below the number of colors. It's
+  thrown away only if no filling has the tiles drawn so far, and the first filling that has a move is
+  dealt unchanged. So that too is as even as those numbers are.
+- An estimate's numbers are how many of its sample have that color in that cell. The sample has as
+  many fillings as you asked for, and passes over none that a try gave. An open cell's entry starts
+  with `~`, and a fixed tile's is its `0` or `100`. Rounding the entries, and putting them in their
+  grids, is only tested.
 - Every dealt board is a filling, and has a swap of two neighbors, neither of them fixed, that makes
   a line. The search for a move never misses one, and finds the first in reading order.
 - `deal` prints each board that it deals once, with that first move if you ask, and puts nothing
   else on standard output. Different boards never print alike. If it succeeds, it has printed as
   many as you asked for.
-- The dealer stays within the attempt limit. It gives up only after that many boards, none of which
-  had a move. A run stops for lack of any filling only if the level has none.
+- The dealer stays within the attempt limit. It gives up only after that many tries, none of which
+  gave a filling with a move. A sample gives up only after that many in a row gave no filling.
+- A run stops for lack of any filling only if the level has none. With `--wide`, it does so just
+  when the fixed tiles make a line.
 
 **Checked at run time:** the sweep's arithmetic and indexes. The proofs say that its answers are
 right, and not that it always gets to one. If a sum overflowed, the program would stop with a panic
 and not print a wrong number.
 
 **Only tested:**
-- That the random numbers are even. They come from a pseudorandom generator with a 64-bit seed. The
-  tests look at every bit of large ones, run a chi-squared test on small levels in three and four
-  colors, and compare thousands of boards with each cell's odds on levels whose count passes 64 bits.
+- That the random numbers are even and independent. They come from a pseudorandom generator with a
+  64-bit seed. The tests look at every bit of large ones, run a chi-squared test on small levels,
+  and compare thousands of boards with each cell's odds on levels whose count passes 64 bits, with
+  `--wide` and without.
+- That `--wide` takes under 5 seconds and 100 MB for 100 boards of an open 12 by 12 in five to eight
+  colors or a 10 by 10 in four, and for the odds of a 9 by 9 in five. test/wide.sh needs GNU time.
 - That the sweep finishes without a panic, on levels up to an open 8 by 8 in four colors.
 - That the memory estimate covers the sweep's real peak. test/memory.sh measures that on 41 levels,
   and is skipped on a machine without GNU time.
 - Reading the file and the options, that a well-drawn level is accepted, which fault is reported for
   one that isn't, the wording of messages and the exit codes.
 
-The count, the odds and the deals are also compared with a brute-force model on small levels.
+The count, the odds, the estimates and the deals are also compared with a brute-force model on small levels.

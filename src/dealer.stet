@@ -33,6 +33,7 @@ pub fn deal(level: Level, source: Source, max_attempts: Int, edit rng: Rng) -> D
     is_playable(level, dealt) and is_earliest(level, dealt.board, dealt.move)
   }
 
+  claim before wide.try_filling(drawn, _) { drawn == level }
   claim draw.calls.size <= max_attempts
   claim if result is none { draw.calls.size == max_attempts }
 

@@ -219,8 +219,9 @@ fn print_deals(level: Level, options: DealOptions, max_megabytes: Int) {
           + report.shown(level, deal, options.show_move)
   }
 
-  claim before dealer.deal(_, _, attempts, _) {
-    attempts == (options.attempts else if options.wide { 1_000_000 } else { 1000 })
+  claim before dealer.deal(_, source, attempts, _) {
+    (source is :wide) == options.wide
+      and attempts == (options.attempts else if options.wide { 1_000_000 } else { 1000 })
   }
 
   claim if succeeds { print.calls.size == options.boards and print never failed }

@@ -31,14 +31,51 @@ fn fixed_tile(cell: Cell) -> Tile {
   if cell is :fixed(color) { color } else { none }
 }
 
+spec fn has_drawn_tiles(rows: [List<Tile>]) -> Bool {
+  every draw_tile(_, row, column, _) returned tile {
+    0 <= row < rows.size and 0 <= column < rows[row].size and rows[row][column] == tile
+  }
+}
+
 // Returns none if the try had a line. It stops at the first, since no later tile could undo that.
 pub fn try_filling(level: Level, edit rng: Rng) -> Board? {
   claim if result is some(board) { fills(board, level) and is_quiet(board) }
 
+  // It draws each cell once, in reading order, and the board has just the tiles that were drawn.
+  claim before draw_tile(drawn, row, column, _) {
+    drawn == level
+      and 0 <= column < level.width
+      and draw_tile.calls.size == row * level.width + column
+  }
+
+  claim if result is some(board) {
+    draw_tile.calls.size == level.rows.size * level.width and has_drawn_tiles(board.rows)
+  }
+
+  // It never throws away tiles that could have become a filling, so it favors none of them.
+  claim if result is none {
+    every board: Board {
+      if has_drawn_tiles(board.rows) { not is_quiet(board) }
+    }
+  }
+
   var rows = List<List<Tile>>()
   for row in 0..level.height() {
+    invariant draw_tile.calls.size == row * level.width and has_drawn_tiles(rows)
+    invariant every done, earlier in rows {
+      every at, tile in earlier { draw_tile(_, done, at, _) returned tile }
+    }
+
     var tiles = List<Tile>()
     for column in 0..level.width {
+      invariant draw_tile.calls.size == row * level.width + column
+        and has_drawn_tiles(rows + [tiles])
+      invariant every done, earlier in rows {
+        every at, tile in earlier { draw_tile(_, done, at, _) returned tile }
+      }
+
+      invariant every at, tile in tiles { draw_tile(_, row, at, _) returned tile }
+
       tile = draw_tile(level, row, column, edit rng)
       if column >= 2 and is_line(tiles[column - 2], tiles[column - 1], tile) { return none }
       if row >= 2 and is_line(rows[row - 2][column], rows[row - 1][column], tile) { return none }
@@ -53,6 +90,15 @@ pub fn try_filling(level: Level, edit rng: Rng) -> Board? {
 
 fn draw_tile(level: Level, row: Int, column: Int, edit rng: Rng) -> Tile {
   claim is_choice(level, row, column, result)
+
+  // An open cell's color is one random number, which is drawn from all of the palette's.
+  claim before Rng.below(_, limit) { limit == level.palette.size }
+  claim if level.cell(row, column) is :open {
+    Rng.below.calls.size == 1
+      and last Rng.below returned number
+      and result is some(color)
+      and color == number
+  }
 
   match level.cell(row, column) {
     :hole => none

@@ -1,0 +1,10 @@
+colors RGBYPO
+##.....##
+#.......#
+.........
+...R.R...
+....#....
+...B.B...
+.........
+#.......#
+##.....##
