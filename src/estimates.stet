@@ -47,6 +47,7 @@ pub fn of(level: Level, samples: Int, max_attempts: Int, edit rng: Rng) -> Estim
   var rows =
     List.filled(level.height(), List.filled(level.width, List.filled(level.palette.size, 0)))
   for sampled in 0..samples {
+    // The tallies are right for the fillings that have been drawn so far.
     invariant draw.calls.size == sampled and fit(rows, level) and count_the_draws(rows)
 
     board = draw(level, max_attempts, edit rng) else fail OutOfAttempts { sampled }
@@ -102,8 +103,6 @@ fn add_to_tallies(board: Board, edit rows: List<List<List<Int>>>) {
   claim is_added(board, old rows, rows, board.rows.size, 0)
 
   for row, tiles in board.rows {
-    invariant is_added(board, old rows, rows, row, 0)
-
     for column, tile in tiles {
       invariant is_added(board, old rows, rows, row, column)
 

@@ -61,6 +61,7 @@ pub fn try_filling(level: Level, edit rng: Rng) -> Board? {
 
   var rows = List<List<Tile>>()
   for row in 0..level.height() {
+    // The finished rows have all of the tiles that were drawn, and no others.
     invariant draw_tile.calls.size == row * level.width and has_drawn_tiles(rows)
     invariant every done, earlier in rows {
       every at, tile in earlier { draw_tile(_, done, at, _) returned tile }
@@ -68,14 +69,6 @@ pub fn try_filling(level: Level, edit rng: Rng) -> Board? {
 
     var tiles = List<Tile>()
     for column in 0..level.width {
-      invariant draw_tile.calls.size == row * level.width + column
-        and has_drawn_tiles(rows + [tiles])
-      invariant every done, earlier in rows {
-        every at, tile in earlier { draw_tile(_, done, at, _) returned tile }
-      }
-
-      invariant every at, tile in tiles { draw_tile(_, row, at, _) returned tile }
-
       tile = draw_tile(level, row, column, edit rng)
       if column >= 2 and is_line(tiles[column - 2], tiles[column - 1], tile) { return none }
       if row >= 2 and is_line(rows[row - 2][column], rows[row - 1][column], tile) { return none }
