@@ -104,16 +104,17 @@ not its width. These are the largest open squares that it handles well:
 | Side, for 100 boards in under 10 s | 9 | 11 | 14 | 16 | 18 | 21 |
 | Side, for the odds in about 10 s or less | 7 | 9 | 11 | 13 | 15 | 16 |
 
-One more cell on a side takes from 2 to over 20 times the tries, the most in three colors, so past
-the first row's sizes the default attempts often run out. Holes help, and pairs of fixed tiles
+One more cell on a side than the first row gives takes from 3 to over 20 times the tries, the most
+in three colors, and the default attempts then often run out. Holes help, and pairs of fixed tiles
 hinder. An open 12 by 12 in five colors takes 0.2 s for 100 boards, and an open 9 by 9 takes 0.4 s
 for its odds, each in a few megabytes at most. A level with no move uses up all of its tries, which
 takes about 20 s for a 12 by 12 of small islands.
 
-**An estimate is likely to be off** by less than 100/√N percentage points with N samples: at least
-19 figures in 20 are that close. That's 1 point by default, and 0.1 for a million samples. A grid
-has many figures, so expect a few to be further off, though hardly ever by over twice as much. A `~`
-marks every estimate. `~0.0` doesn't mean impossible, and `~100.0` doesn't mean certain.
+**An estimate is likely to be off** by less than 100/√N percentage points with N samples, before
+rounding: at least 19 figures in 20 are that close. That's 1 point by default, and 0.1 for a million
+samples. A grid has many figures, so expect a few to be further off, though hardly ever by over
+twice as much. A `~` marks every estimate. `~0.0` doesn't mean impossible, and `~100.0` doesn't mean
+certain.
 
 ## How wide a level can be without `--wide`
 
@@ -148,16 +149,16 @@ way.
 - Its rows were drawn on consecutive lines, all with the same indentation. So cells are neighbors in
   the level just when they were drawn next to each other, across or down.
 - The count that's printed is exactly the number of fillings.
-- The numbers behind the odds are exact: each is how many fillings have that color in that cell.
-  Writing them out, as grids or percentages, is only tested.
+- Without `--wide`, the numbers behind the odds are exact: each is how many fillings have that color
+  in that cell. Writing them out, as grids or percentages, is only tested.
 - Each filling has exactly one number below the count, and each such number gives its filling and
   never a panic.
 - Without `--wide`, each attempt takes the filling of one random number below the count, and the
-  first that has a move is dealt unchanged. So dealing is as even as those numbers are, which is only
-  tested.
+  first that has a move is dealt unchanged. So dealing is as even as those numbers are, which is
+  only tested.
 - With `--wide`, a try colors each open cell by one random number below the number of colors. It's
-  thrown away only if no filling has the tiles drawn so far, and the first filling that has a move is
-  dealt unchanged. So that too is as even as those numbers are.
+  thrown away only if no filling has the tiles drawn so far, and the first filling that has a move
+  is dealt unchanged. So that too is as even as those numbers are.
 - An estimate's numbers are how many of its sample have that color in that cell. The sample has as
   many fillings as you asked for, and passes over none that a try gave. An open cell's entry starts
   with `~`, and a fixed tile's is its `0` or `100`. Rounding the entries, and putting them in their
