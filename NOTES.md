@@ -1,7 +1,12 @@
 # Notes
 
 ## Open questions about the spec
-None.
+The ticket for `--put` leaves these cases out. Rules 1 and 3 outrank it, so they're settled this way
+until the owner says otherwise:
+- Should a put on a hole, or on a fixed tile of another color, be a mistake? It's refused with exit
+  code 2, like the ticket's own mistakes.
+- Should a put on a fixed tile of the same color be one? It's accepted, and that tile stays fixed.
+- Which exit code suits puts that force a line? It's 3, as for fixed tiles that do.
 
 ## Rules that must always hold
 1. No dealt board opens with three of one color in a row or a column. A hole interrupts a line.
@@ -10,15 +15,20 @@ None.
    else.
 4. Without `--wide`, the count and the odds are exact, however large the numbers get.
 5. Every playable board is exactly as likely to be dealt as any other, with `--wide` or without.
+   With `--put`, that's every playable board that has the put tiles.
 6. When the attempts run out I'm told so, and I'm not told that no playable board exists.
 7. In a level that's accepted, cells that I drew next to each other, across or down, are neighbors,
    and no others are.
 8. An estimate never passes for an exact figure. Whatever is printed without `~` about a cell's odds
    is exactly true.
+9. Every board that's dealt has each put tile where I asked for it.
 
 ## Other rules
 - A line runs along a row or a column. Diagonals don't count, and no tile swaps across a hole.
 - Fixed tiles count in lines, and can't be swapped.
+- A put tile counts in lines, and can be swapped like any other tile in an open cell.
+- A put's row and column are digits alone, with no sign or space. Mistakes in puts are reported
+  before a level's size or its lines are.
 - The count and the odds cover every filling, with a move or without. Only dealing discards.
 - A level may have blank lines before its first row and after its last, white space after any line
   and before its colors, CR LF and a byte-order mark. White space means spaces, tabs, CRs and form
@@ -32,8 +42,8 @@ None.
   and an exact figure that would only round to those is shown as `<0.1` or `>99.9`.
 - In an estimate every open cell has a `~`, from `~0.0` to `~100.0`, even if its color is forced.
   The sample is drawn evenly and independently from all fillings, with a move or without.
-- With `--wide`, exit code 3 means just that the fixed tiles alone make a line. Any other level with
-  no filling runs out of attempts.
+- With `--wide`, exit code 3 means just that the fixed tiles and any put tiles alone make a line. Any
+  other level with no filling runs out of attempts.
 - With `--wide`, tries that have a line and tries that have no move count against the same limit,
   which starts again for each board, or each filling of a sample.
 - If the attempts run out partway through a sample, no estimate is printed.
