@@ -25,15 +25,26 @@ pub spec fn serves(source: Source, level: Level) -> Bool {
   }
 }
 
-// Returns none if no attempt gave a playable board, though one may exist.
-pub fn deal(level: Level, source: Source, max_attempts: Int, edit rng: Rng) -> Deal? {
+// Returns none if no attempt gave a playable board, though one may exist. The boards are drawn from
+// `pinned`, which is the level with any put tiles fixed, and their moves are those of `level`.
+pub fn deal(
+  level: Level,
+  pinned: Level,
+  source: Source,
+  max_attempts: Int,
+  edit rng: Rng,
+) -> Deal? {
   require max_attempts >= 0
-  proved require serves(source, level)
+  proved require serves(source, pinned) and every board: Board {
+    if fills(board, pinned) { fills(board, level) }
+  }
+
   claim if result is some(dealt) {
     is_playable(level, dealt) and is_earliest(level, dealt.board, dealt.move)
   }
 
-  claim before wide.try_filling(drawn, _) { drawn == level }
+  claim if result is some(dealt) { fills(dealt.board, pinned) }
+  claim before wide.try_filling(drawn, _) { drawn == pinned }
   claim draw.calls.size <= max_attempts
   claim if result is none { draw.calls.size == max_attempts }
 
@@ -49,7 +60,7 @@ pub fn deal(level: Level, source: Source, max_attempts: Int, edit rng: Rng) -> D
   }
 
   for _ in 0..max_attempts {
-    board = draw(level, source, edit rng) else continue
+    board = draw(pinned, source, edit rng) else continue
     if moves.find(level, board) is some(move) { return Deal { board, move } }
   }
 

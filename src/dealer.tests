@@ -2,6 +2,7 @@ import ./boards { is_likely, level_of }
 import ./model { Sample, Sketch }
 import ./odds
 import ./plans
+import ./puts { Put }
 
 fn fillings_of(level: Level) -> Fillings {
   Fillings(plans.choose(level, :every_row, 100) catch _ { panic("a test's level is small") })
@@ -24,7 +25,7 @@ test "deals only boards that the model finds playable" (sketch: Sketch, seed: In
   var rng = random.new(seed)
   playable = playable_boards(sample)
   for source in [Source.numbered(fillings), :wide] {
-    if deal(level, source, 20, edit rng) is some(dealt) { expect playable.has(dealt.board) }
+    if deal(level, level, source, 20, edit rng) is some(dealt) { expect playable.has(dealt.board) }
   }
 }
 
@@ -40,7 +41,7 @@ test "deals every playable board about as often as any other" {
 
   var rng = random.new(1), seen = Map<Board, Int>()
   for _ in 0..playable.size * times_each {
-    dealt = deal(level, source, 1000, edit rng) else panic("playable boards are common here")
+    dealt = deal(level, level, source, 1000, edit rng) else panic("playable boards are common here")
     seen.increment(dealt.board)
   }
 
@@ -48,10 +49,33 @@ test "deals every playable board about as often as any other" {
   expect boards.is_even(seen.values(), times_each)
 }
 
+test "deals every playable board that has the put tiles about as often as any other" {
+  // Some of these boards' only moves swap a put tile.
+  sample = Sample { colors: each("RGB", "RGBY"), rows: model.drawing("...../.#G##") }
+  level = levels.parse(sample.text())
+  pinned = puts.pin(level, [
+    Put { row: 1, column: 2, letter: 'G' },
+    Put { row: 1, column: 3, letter: 'G' },
+  ])
+  source = source_of(pinned, is_wide: each(false, true))
+  playable = playable_boards(sample).filter(board => board.rows[0][1..3].all(tile => tile == 1))
+  times_each = 100
+
+  var rng = random.new(1), seen = Map<Board, Int>()
+  for _ in 0..playable.size * times_each {
+    dealt =
+      deal(level, pinned, source, 1000, edit rng) else panic("playable boards are common here")
+    seen.increment(dealt.board)
+  }
+
+  expect playable.size >= 20 and Set.of(seen.keys()) == Set.of(playable)
+  expect boards.is_even(seen.values(), times_each)
+}
+
 test "gives up on a level that has no move" {
   level = level_of(each("...", "../..", "..#..", "#"))
   var rng = random.new(1)
-  expect deal(level, source_of(level, is_wide: each(false, true)), 50, edit rng) is none
+  expect deal(level, level, source_of(level, is_wide: each(false, true)), 50, edit rng) is none
 }
 
 test "a large random number falls evenly in each third of its range" {
@@ -107,7 +131,9 @@ test "with a count of many digits, each cell's colors are dealt as often as its 
   (source, attempts) = each((Source.numbered(Fillings(plan)), 10), (Source.wide, 10_000))
   var rng = random.new(1), dealt = List<Board>()
   for _ in 0..2000 {
-    dealt.push(deal(level, source, attempts, edit rng)?.board else panic("nearly all are playable"))
+    dealt.push(
+      deal(level, level, source, attempts, edit rng)?.board else panic("nearly all are playable")
+    )
   }
 
   for row, tallies in expected.rows {

@@ -10,6 +10,7 @@ import ./levels { Level }
 import ./moves { is_earliest }
 import ./odds
 import ./plans { Keeping, Plan }
+import ./puts { Put }
 import ./report
 import ./rules { Board, fills, is_quiet, lists_fillings }
 import ./sweep
@@ -60,6 +61,7 @@ data DealOptions {
   attempts: Positive?,   // how many tries to allow each board (1,000, or 1,000,000 with --wide)
   seed: u64?,            // deal the same boards as another run with this seed
   show_move: Bool,       // print a legal move below each board
+  puts: List<Put>,       // start every board with this color in this cell, counting from 1
 }
 
 const default_samples = 10_000
@@ -70,7 +72,7 @@ fn DealOptions.max_attempts(self) -> Positive {
   @attempts else if @wide { wide_attempts } else { counted_attempts }
 }
 
-DealOptions is cli.Cli { boards as "-n --boards N" }
+DealOptions is cli.Cli { boards as "-n --boards N", puts as "--put ROW,COLUMN,COLOR" }
 Options is cli.Cli { memory as "--memory MB", command as "COMMAND" }
 
 table Exit    | code: u8 {
@@ -92,6 +94,12 @@ fn read_level(file: cli.FileOrDash) -> Level {
 
   levels.parse(bytes.utf8_lossy()) catch e {
     fail Failure { exit: :bad_input, message: "line {e.line_number}: {e.problem.message}" }
+  }
+}
+
+fn pin_puts(level: Level, wanted: [Put]) -> Level {
+  puts.pin(level, wanted) catch e {
+    fail Failure { exit: :bad_input, message: "--put {e.put}: {e.problem.message}" }
   }
 }
 
@@ -120,18 +128,21 @@ spec fn has_no_filling(level: Level) -> Bool {
   every board: Board { not (fills(board, level) and is_quiet(board)) }
 }
 
-fn no_filling() -> Failure {
-  Failure { exit: :no_filling, message: "every way to fill this level has a ready-made line" }
+fn no_filling(has_puts: Bool = false) -> Failure {
+  condition = if has_puts { "with the --put tiles in place, " } else { "" }
+  message = "{condition}every way to fill this level has a ready-made line"
+  Failure { exit: :no_filling, message }
 }
 
 // Without a count, that's the only way to be sure that a level has no filling.
-fn refuse_fixed_line(level: Level) {
+fn refuse_fixed_line(level: Level, has_puts: Bool = false) {
   claim fails == fixed_tiles_line_up(level)
   claim if fails {
     fails Failure { exit: :no_filling, .. } and has_no_filling(level)
   }
 
   if wide.has_fixed_line(level) {
+    if has_puts { fail no_filling(has_puts) }
     fail Failure { exit: :no_filling, message: "this level's fixed tiles already make a line" }
   }
 }
@@ -219,7 +230,7 @@ fn print_deals(level: Level, options: DealOptions, max_megabytes: Int) {
           + report.shown(level, deal, options.show_move)
   }
 
-  claim before dealer.deal(_, source, attempts, _) {
+  claim before dealer.deal(_, _, source, attempts, _) {
     (source is :wide) == options.wide
       and attempts == (options.attempts else if options.wide { 1_000_000 } else { 1000 })
   }
@@ -227,22 +238,29 @@ fn print_deals(level: Level, options: DealOptions, max_megabytes: Int) {
   claim if succeeds { print.calls.size == options.boards and print never failed }
 
   // Running out of attempts is never reported as there being no board.
-  claim if fails Failure { exit: :no_filling, .. } { has_no_filling(level) }
-  claim (fails Failure { exit: :gave_up, .. }) == dealer.deal returned none
-
-  // With --wide it refuses no level for its size, and just those whose fixed tiles make a line.
-  claim if options.wide {
-    plan_sweep never called
-      and (fails Failure { exit: :no_filling, .. }) == fixed_tiles_line_up(level)
+  claim if fails Failure { exit: :no_filling, .. } {
+    last pin_puts returned pinned and has_no_filling(pinned)
   }
 
+  claim (fails Failure { exit: :gave_up, .. }) == dealer.deal returned none
+
+  // With --wide it refuses no level for its size, and just those whose fixed and put tiles make a
+  // line.
+  claim if options.wide {
+    plan_sweep never called
+      and (fails Failure { exit: :no_filling, .. })
+        == (last pin_puts returned pinned and fixed_tiles_line_up(pinned))
+  }
+
+  pinned = pin_puts(level, options.puts)
+  has_puts = not options.puts.is_empty()
   source: dealer.Source = if options.wide {
-    refuse_fixed_line(level)
+    refuse_fixed_line(pinned, has_puts)
     :wide
   } else {
     advice = ". With --wide, it can be dealt without a count"
-    fillings = Fillings(plan_sweep(level, :every_row, max_megabytes, advice))
-    if fillings.count().is_zero() { fail no_filling() }
+    fillings = Fillings(plan_sweep(pinned, :every_row, max_megabytes, advice))
+    if fillings.count().is_zero() { fail no_filling(has_puts) }
     :numbered(fillings)
   }
 
@@ -250,8 +268,8 @@ fn print_deals(level: Level, options: DealOptions, max_megabytes: Int) {
   for dealt in 0..options.boards {
     invariant print.calls.size == dealt and dealer.deal.calls.size == dealt
 
-    deal =
-      dealer.deal(level, source, options.max_attempts(), edit rng) else fail gave_up(dealt, options)
+    deal = dealer.deal(level, pinned, source, options.max_attempts(), edit rng)
+      else fail gave_up(dealt, options)
     separator = if dealt == 0 { "" } else { "\n" }
     print("{separator}{report.deal_text(level, deal, options.show_move)}")
   }

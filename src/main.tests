@@ -1,5 +1,5 @@
 // These tests run the real main on a simulated machine.
-import server/scenarios { CommandResult, run_command, start_command }
+import server/scenarios { CommandResult, run_command, start_command, write_file }
 import ./model { Sample, Sketch }
 
 const files = [
@@ -101,11 +101,15 @@ fn expect_playable(sample: Sample, fillings: [model.Drawing], printed: Str) {
   expect sample.is_move(board, y, x, y + Int(direction == "down"), x + Int(direction == "right"))
 }
 
-fn expect_model_deals(sample: Sample, is_wide: Bool) {
-  fillings = sample.fillings()
-  options = if is_wide { " --wide --attempts 5000" } else { "" }
+fn expect_model_deals(sample: Sample, is_wide: Bool, wanted: [model.Put] = []) {
+  fillings = sample.fillings().filter(board => model.has_puts(board, wanted))
+  options = (if is_wide { " --wide --attempts 5000" } else { "" })
+    + wanted.map(put => " --put {put.y + 1},{put.x + 1},{Char(put.letter)}").join("")
   dealt = run_command("deal - -n 3 --seed 7 --show-move{options}", input: sample.text())
-  if (if is_wide { sample.has_fixed_line() } else { fillings.is_empty() }) {
+  if not sample.allows(wanted) {
+    expect (dealt.exit_code, dealt.stdout) == (2, "")
+    expect dealt.stderr.contains("--put")
+  } else if (if is_wide { sample.has_fixed_line(wanted) } else { fillings.is_empty() }) {
     expect (dealt.exit_code, dealt.stdout) == (3, "")
   } else if not fillings.any(board => sample.has_move(board)) {
     expect (dealt.exit_code, dealt.stdout) == (1, "")
@@ -121,9 +125,101 @@ test "prints playable boards for a generated level, if it has any" (sketch: Sket
   with_tool(() => for is_wide in [false, true] { expect_model_deals(sketch.sample(), is_wide) })
 }
 
+test "prints the model's boards for generated puts" (sketch: Sketch, picks: [(u8, u8); 4])
+    with scenarios {
+  sample = sketch.sample()
+  wanted = sample.puts_from(picks)
+  with_tool(
+    () => for is_wide in [false, true] {
+      for count in 1..=wanted.size { expect_model_deals(sample, is_wide, wanted[..count]) }
+    }
+  )
+}
+
 test "prints playable boards for the chosen levels that have any" with scenarios {
   is_wide = each(false, true)
   with_tool(() => for sample in model.chosen_samples() { expect_model_deals(sample, is_wide) })
+}
+
+fn put_options(values: Str) -> Text { values.words().map(value => " --put {value}").join("") }
+
+test "a put tile is dealt where it was put, and the player may swap it" with scenarios {
+  command = "deal -{put_options("3,1,R 3,2,R 3,4,R")} --seed 1 --show-move{each("", " --wide")}"
+  with_tool(() => {
+    expect run_command(command, input: "colors RGB\n##R#\n##R#\n....\n##B#\n##B#\n")
+      == CommandResult { stdout: "##R#\n##R#\nRRGR\n##B#\n##B#\nswap row 3, column 2 right\n" }
+  })
+}
+
+test "puts apply to every board, and may fill the whole level" with scenarios {
+  options = put_options("4,4,Y 4,3,P 4,2,B 4,1,G 3,5,Y 3,4,P 3,2,Y 3,1,B 2,5,R 2,4,G 2,3,R 2,2,R")
+    + put_options("2,1,P 1,5,G 1,4,B 1,3,Y 1,2,O")
+    + each("", " --wide")
+  board = "#OYBG\nPRRGR\nBYOPY\nGBPY#\nswap row 2, column 4 right\n"
+  with_tool(() => {
+    write_file("level.txt", "colors RGBYPO\n#....\n.....\n..O..\n....#\n")
+    expect run_command("deal level.txt{options} -n 2 --seed 5 --show-move")
+      == CommandResult { stdout: "{board}\n{board}" }
+  })
+}
+
+test "a put may be repeated, and its color may be a digit" with scenarios {
+  options = put_options("1,12,2 1,9,2 1,10,4 1,11,2 1,9,2")
+  with_tool(() => {
+    expect run_command("deal -{options} --seed 9", input: "colors 1234\n3#######....\n")
+      == CommandResult { stdout: "3#######2422\n" }
+  })
+}
+
+test "a fixed tile stays fixed when its own color is put on it" with scenarios {
+  command = "deal -{put_options("1,1,R 1,2,R 1,3,G 1,4,R")} --seed 1 --attempts 1"
+  with_tool(() => {
+    expect run_command(command, input: "colors RGB\nRR..\n") == CommandResult { stdout: "RRGR\n" }
+    expect run_command(command, input: "colors RGB\n...R\n").exit_code == 1
+  })
+}
+
+test "refuses a put that no board could have" with scenarios {
+  (level, values, message) = each(
+    ("..../....", "3,2,R", "3,2,R: that cell is outside the level"),
+    ("..../....", "1,2,r", "1,2,r: that isn't one of the level's colors"),
+    ("..../....", "2,4,R 1,1,B 2,4,G", "2,4,G: another --put gives that cell another color"),
+    (".#../....", "1,2,R", "1,2,R: that cell is a hole"),
+    ("GGG./....", "1,2,R", "1,2,R: that cell has a fixed tile of another color"),
+  )
+
+  command = "deal -{put_options(values)}{each("", " --seed 1", " --wide --seed 1")}"
+  with_tool(() => {
+    expect run_command(command, input: "colors RGB\n{level.replace("/", "\n")}\n")
+      == refusal(2, "--put {message}")
+  })
+}
+
+test "refuses a put that's malformed, or given to count or odds" with scenarios {
+  command = each(
+    "deal - --put 1,2,RG --seed 1",
+    "deal - --put -1,2,R",
+    "deal - --put",
+    "odds - --put 1,2,R",
+    "odds - --wide --put 1,2,R",
+    "count - --put 1,2,R",
+  )
+
+  with_tool(() => {
+    refused = run_command(command, input: "colors RGB\n....\n....\n")
+    expect (refused.exit_code, refused.stdout) == (2, "")
+    expect refused.stderr.contains("--put")
+  })
+}
+
+test "puts that make a line deal nothing, and the level isn't blamed" with scenarios {
+  options = put_options(each("1,2,G 1,3,G 1,4,G", "2,2,R 2,4,R")) + each("", " --wide")
+  with_tool(() => {
+    expect run_command("deal garden{options}") == refusal(
+      3,
+      "with the --put tiles in place, every way to fill this level has a ready-made line",
+    )
+  })
 }
 
 test "a seed repeats a run, and one without a seed says which it took" with scenarios {

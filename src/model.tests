@@ -90,7 +90,41 @@ pub fn has_line(rows: Drawing) -> Bool {
   false
 }
 
-pub fn Sample.has_fixed_line(self) -> Bool { has_line(@rows.map(row => row.replace(".", "#"))) }
+// A tile that's put in a cell. Unlike on the command line, y and x count from 0.
+pub data Put { y: Int, x: Int, letter: u8 }
+
+// Each pick chooses a cell and a color. Most go to open cells, so that the puts are often allowed.
+pub fn Sample.puts_from(self, picks: [(u8, u8)]) -> List<Put> {
+  var cells = List<(Int, Int)>()
+  for y, row in @rows {
+    for x, cell in row {
+      cells.grow_by(if cell == '.' { 8 } else { 1 }, (y, x))
+    }
+  }
+
+  picks.map(((cell, color)) => {
+    (y, x) = cells[Int(cell) % cells.size]
+    Put { y, x, letter: @colors[Int(color) % @colors.size] }
+  })
+}
+
+pub fn has_puts(board: Drawing, puts: [Put]) -> Bool {
+  puts.all(put => board[put.y][put.x] == put.letter)
+}
+
+// No put would change a hole, a fixed tile or another put.
+pub fn Sample.allows(self, puts: [Put]) -> Bool {
+  puts.all(
+    put => [u8('.'), put.letter].has(@rows[put.y][put.x])
+      and puts.all(other => (other.y, other.x) != (put.y, put.x) or other.letter == put.letter)
+  )
+}
+
+pub fn Sample.has_fixed_line(self, puts: [Put] = []) -> Bool {
+  var known = @rows.map(row => row.replace(".", "#"))
+  for put in puts { known[put.y][put.x] = put.letter }
+  has_line(known)
+}
 
 // Tries every color in every open cell, and keeps the boards that have no line.
 pub fn Sample.fillings(self) -> List<Drawing> {
