@@ -6,6 +6,7 @@ import ./fillings { Fillings }
 import ./levels { Level }
 import ./moves { Move, is_earliest, is_legal }
 import ./rules { Board, fills, is_quiet, lists_fillings }
+import ./shortlists { Shortlists }
 import ./wide
 
 // A board, and one of the moves that it offers.
@@ -17,7 +18,7 @@ pub spec fn is_playable(level: Level, deal: Deal) -> Bool {
 
 // Where the attempts get their boards. Numbered fillings have to be counted first. A wide try needs
 // no count, but can fail by having a line.
-pub type Source = numbered(Fillings) | wide
+pub type Source = numbered(Fillings) | wide(Shortlists?)
 
 pub spec fn serves(source: Source, level: Level) -> Bool {
   if source is :numbered(fillings) {
@@ -44,7 +45,10 @@ pub fn deal(
   }
 
   claim if result is some(dealt) { fills(dealt.board, pinned) }
-  claim before wide.try_filling(drawn, _) { drawn == pinned }
+  claim before wide.try_filling(drawn, lists, _) {
+    drawn == pinned and source is :wide(own) and lists == own
+  }
+
   claim draw.calls.size <= max_attempts
   claim if result is none { draw.calls.size == max_attempts }
 
@@ -80,13 +84,14 @@ fn draw(level: Level, source: Source, edit rng: Rng) -> Board? {
   claim match source {
     :numbered(_) =>
       draw_numbered.calls.size == 1 and last draw_numbered returned board and result == board
-    :wide =>
+    :wide(_) =>
       wide.try_filling.calls.size == 1 and last wide.try_filling returned tried and result == tried
   }
 
   match source {
     :numbered(fillings) => draw_numbered(level, fillings, edit rng)
-    :wide => wide.try_filling(level, edit rng)
+    :wide(none) => wide.try_filling(level, none, edit rng)  // This gets its own, faster code.
+    :wide(lists) => wide.try_filling(level, lists, edit rng)
   }
 }
 

@@ -64,17 +64,19 @@ fn draw(level: Level, max_attempts: Int, edit rng: Rng) -> Board? {
   claim wide.try_filling.calls.size <= max_attempts
   claim if result is none {
     wide.try_filling.calls.size == max_attempts
-      and every wide.try_filling(_, _) returned tried { tried is none }
+      and every wide.try_filling(_, _, _) returned tried { tried is none }
   }
 
   // It passes over no filling, with a move or without, and changes none.
   claim if result is some(board) { last wide.try_filling returned tried and tried == board }
-  claim before wide.try_filling(drawn, _) {
-    drawn == level and every wide.try_filling(_, _) returned tried { tried is none }
+  claim before wide.try_filling(drawn, lists, _) {
+    drawn == level
+      and lists is none
+      and every wide.try_filling(_, _, _) returned tried { tried is none }
   }
 
   for _ in 0..max_attempts {
-    if wide.try_filling(level, edit rng) is some(board) { return board }
+    if wide.try_filling(level, none, edit rng) is some(board) { return board }
   }
 
   none

@@ -9,6 +9,10 @@ pub type Cell = hole | open | fixed(Color)
 // What a filled board has in a cell. It's none in a hole.
 pub type Tile = Color?
 
+pub fn Cell.fixed_tile(self) -> Tile {
+  if self is :fixed(color) { color } else { none }
+}
+
 // The letter of each color. No two look the same, and none looks like a hole or a line's end.
 pub type Palette = List<u8>
   where 3 <= it.size <= 8 and every color, letter in it {

@@ -13,6 +13,7 @@ import ./plans { Keeping, Plan }
 import ./puts { Put }
 import ./report
 import ./rules { Board, fills, is_quiet, lists_fillings }
+import ./shortlists
 import ./sweep
 import ./wide { fixed_tiles_line_up }
 
@@ -231,7 +232,7 @@ fn print_deals(level: Level, options: DealOptions, max_megabytes: Int) {
   }
 
   claim before dealer.deal(_, _, source, attempts, _) {
-    (source is :wide) == options.wide
+    (source is :wide(_)) == options.wide
       and attempts == (options.attempts else if options.wide { 1_000_000 } else { 1000 })
   }
 
@@ -256,7 +257,9 @@ fn print_deals(level: Level, options: DealOptions, max_megabytes: Int) {
   has_puts = not options.puts.is_empty()
   source: dealer.Source = if options.wide {
     refuse_fixed_line(pinned, has_puts)
-    :wide
+
+    // Shortlists would change the boards that a seed deals, so a plain deal has none.
+    :wide(if has_puts { shortlists.of(pinned) } else { none })
   } else {
     advice = ". With --wide, it can be dealt without a count"
     fillings = Fillings(plan_sweep(pinned, :every_row, max_megabytes, advice))

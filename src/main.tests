@@ -101,10 +101,13 @@ fn expect_playable(sample: Sample, fillings: [model.Drawing], printed: Str) {
   expect sample.is_move(board, y, x, y + Int(direction == "down"), x + Int(direction == "right"))
 }
 
+fn options_for(wanted: [model.Put]) -> Text {
+  wanted.map(put => " --put {put.y + 1},{put.x + 1},{Char(put.letter)}").join("")
+}
+
 fn expect_model_deals(sample: Sample, is_wide: Bool, wanted: [model.Put] = []) {
   fillings = sample.fillings().filter(board => model.has_puts(board, wanted))
-  options = (if is_wide { " --wide --attempts 5000" } else { "" })
-    + wanted.map(put => " --put {put.y + 1},{put.x + 1},{Char(put.letter)}").join("")
+  options = (if is_wide { " --wide --attempts 5000" } else { "" }) + options_for(wanted)
   dealt = run_command("deal - -n 3 --seed 7 --show-move{options}", input: sample.text())
   if not sample.allows(wanted) {
     expect (dealt.exit_code, dealt.stdout) == (2, "")
@@ -222,6 +225,31 @@ test "puts that make a line deal nothing, and the level isn't blamed" with scena
   })
 }
 
+test "--wide deals a closely scripted 9 by 9 within the default attempts" with scenarios {
+  // With any color in each other cell, hardly one try in a million would have no line.
+  script = model.drawing("RR.GG.RR./RR.GG.RR./........./GG.RR.GG./GG.RR.GG./........./".repeat(2))
+  var wanted = List<model.Put>()
+  for y, row in script[..9] {
+    for x, letter in row {
+      if letter != '.' { wanted.push(model.Put { y, x, letter }) }
+    }
+  }
+
+  with_tool(() => {
+    dealt = run_command(
+      "deal - --wide -n 20 --seed 1{options_for(wanted)}",
+      input: "colors RGBYPO\n" + ".........\n".repeat(9),
+    )
+    expect (dealt.exit_code, dealt.stderr) == (0, "")
+    printed = dealt.stdout.trim().split_text("\n\n")
+    expect printed.size == 20
+    for text in printed {
+      board = model.drawing(text.replace("\n", "/"))
+      expect model.has_puts(board, wanted) and not model.has_line(board)
+    }
+  })
+}
+
 test "a seed repeats a run, and one without a seed says which it took" with scenarios {
   command = each("deal garden -n 2", "deal garden -n 2 --wide", "odds garden --wide --samples 50")
   with_tool(() => {
@@ -245,6 +273,14 @@ test "when the attempts run out, it doesn't say that no playable board exists" w
     expect unlucky.exit_code == 1
     dealt = unlucky.stdout.split_text("\n\n").size
     expect unlucky.stderr.contains("in 10 attempts, with {dealt} of 50 dealt")
+  })
+}
+
+test "without --put, a seed deals the wide board that it always has" with scenarios {
+  // Pairs of this level's fixed tiles rule out some colors, which such a deal still tries.
+  with_tool(() => {
+    expect run_command("deal - --wide --seed 1", input: "colors RGBY\nRR....\n..G.G.\n")
+      == CommandResult { stdout: "RRYGGB\nRRGYGG\n" }
   })
 }
 

@@ -6,6 +6,7 @@
 import random { Rng }
 import ./levels { Cell, Color, Level, Tile }
 import ./rules { Board, fills, is_line, is_quiet, tile_at }
+import ./shortlists { Shortlists }
 import ./states { is_choice }
 
 spec fn are_fixed_alike(a: Cell, b: Cell, c: Cell) -> Bool { a is :fixed(_) and a == b and a == c }
@@ -24,26 +25,25 @@ pub spec fn fixed_tiles_line_up(level: Level) -> Bool {
 pub fn has_fixed_line(level: Level) -> Bool {
   claim result == fixed_tiles_line_up(level)
 
-  Board { rows: level.rows.map(cells => cells.map(cell => fixed_tile(cell))) }.has_line()
-}
-
-fn fixed_tile(cell: Cell) -> Tile {
-  if cell is :fixed(color) { color } else { none }
+  Board { rows: level.rows.map(cells => cells.map(cell => cell.fixed_tile())) }.has_line()
 }
 
 spec fn has_drawn_tiles(rows: [List<Tile>]) -> Bool {
-  every draw_tile(_, row, column, _) returned tile {
+  every draw_tile(_, _, row, column, _) returned tile {
     0 <= row < rows.size and 0 <= column < rows[row].size and rows[row][column] == tile
   }
 }
 
 // Returns none if the try had a line. It stops at the first, since no later tile could undo that.
-pub fn try_filling(level: Level, edit rng: Rng) -> Board? {
+// With shortlists, each open cell's color comes from its list and not from the whole palette. This
+// and `draw_tile` are inline so that a try without them doesn't test for them at every cell.
+pub inline fn try_filling(level: Level, lists: Shortlists?, edit rng: Rng) -> Board? {
   claim if result is some(board) { fills(board, level) and is_quiet(board) }
 
   // It draws each cell once, in reading order, and the board has just the tiles that were drawn.
-  claim before draw_tile(drawn, row, column, _) {
+  claim before draw_tile(drawn, given, row, column, _) {
     drawn == level
+      and given == lists
       and 0 <= column < level.width
       and draw_tile.calls.size == row * level.width + column
   }
@@ -64,12 +64,12 @@ pub fn try_filling(level: Level, edit rng: Rng) -> Board? {
     // The finished rows have all of the tiles that were drawn, and no others.
     invariant draw_tile.calls.size == row * level.width and has_drawn_tiles(rows)
     invariant every done, earlier in rows {
-      every at, tile in earlier { draw_tile(_, done, at, _) returned tile }
+      every at, tile in earlier { draw_tile(_, _, done, at, _) returned tile }
     }
 
     var tiles = List<Tile>()
     for column in 0..level.width {
-      tile = draw_tile(level, row, column, edit rng)
+      tile = draw_tile(level, lists, row, column, edit rng)
       if column >= 2 and is_line(tiles[column - 2], tiles[column - 1], tile) { return none }
       if row >= 2 and is_line(rows[row - 2][column], rows[row - 1][column], tile) { return none }
       tiles.push(tile)
@@ -81,20 +81,37 @@ pub fn try_filling(level: Level, edit rng: Rng) -> Board? {
   Board { rows }
 }
 
-fn draw_tile(level: Level, row: Int, column: Int, edit rng: Rng) -> Tile {
+inline fn draw_tile(
+  level: Level,
+  lists: Shortlists?,
+  row: Int,
+  column: Int,
+  edit rng: Rng,
+) -> Tile {
   claim is_choice(level, row, column, result)
 
-  // An open cell's color is one random number, which is drawn from all of the palette's.
-  claim before Rng.below(_, limit) { limit == level.palette.size }
+  // An open cell's color is one random number, which is drawn from all of its list's or the
+  // palette's.
+  claim before Rng.below(_, limit) {
+    limit == if lists is some(short) { short.rows[row][column].size } else { level.palette.size }
+  }
+
   claim if level.cell(row, column) is :open {
     Rng.below.calls.size == 1
       and last Rng.below returned number
-      and result is some(color)
-      and color == number
+      and if lists is some(short) {
+        short.rows[row][column].get(number) == some(result)
+      } else {
+        result is some(color) and color == number
+      }
   }
 
   match level.cell(row, column) {
     :hole => none
+    :open if lists is some(short) => {
+      tiles = short.rows[row][column]
+      tiles[rng.below(tiles.size)]
+    }
     :open => Color(rng.below(level.palette.size))
     :fixed(color) => color
   }

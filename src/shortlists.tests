@@ -1,0 +1,21 @@
+import ./boards { level_of }
+
+fn letters_at(rows: Str, row: Int, column: Int) -> Text {
+  tiles = of(level_of(rows)).rows[row][column]
+  tiles.filter_map(tile => tile.map(color => "{Char("RGB"[color])}")).join("")
+}
+
+test "leaves out a color that two fixed tiles would make a line of" {
+  (cells, at) = each(("GG.", 2), ("G.G", 1), (".GG", 0))
+  expect letters_at(cells, 0, at) == "RB"
+  expect letters_at(cells.char_list().map(cell => "{cell}").join("/"), at, 0) == "RB"
+}
+
+test "keeps a color that only might make a line" {
+  expect letters_at(each("..GG", ".#GG", ".G./G.#", ".GB"), 0, 0) == "RGB"
+}
+
+test "a cell whose colors are all ruled out still has some to try" {
+  expect letters_at("RR.GG", 0, 2) == "B"
+  expect letters_at("RR.GG/##B##/##B##", 0, 2) == "RGB"
+}
