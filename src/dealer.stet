@@ -6,7 +6,7 @@ import ./fillings { Fillings }
 import ./levels { Level }
 import ./moves { Move, is_earliest, is_legal }
 import ./rules { Board, fills, is_quiet, lists_fillings }
-import ./shortlists { Shortlists }
+import ./shortlists { Shortlists, are_fair }
 import ./wide
 
 // A board, and one of the moves that it offers.
@@ -21,8 +21,9 @@ pub spec fn is_playable(level: Level, deal: Deal) -> Bool {
 pub type Source = numbered(Fillings) | wide(Shortlists?)
 
 pub spec fn serves(source: Source, level: Level) -> Bool {
-  if source is :numbered(fillings) {
-    lists_fillings(fillings.boards(), level) and fillings.boards().size > 0
+  match source {
+    :numbered(fillings) => lists_fillings(fillings.boards(), level) and fillings.boards().size > 0
+    :wide(lists) => are_fair(lists, level)
   }
 }
 

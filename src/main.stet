@@ -99,6 +99,13 @@ fn read_level(file: cli.FileOrDash) -> Level {
 }
 
 fn pin_puts(level: Level, wanted: [Put]) -> Level {
+  claim succeeds == puts.are_allowed(level, wanted)
+  claim if succeeds {
+    puts.are_pinned(result.rows, level, wanted) and puts.pins(result, level, wanted)
+  } else {
+    fails Failure { exit: :bad_input, .. }
+  }
+
   puts.pin(level, wanted) catch e {
     fail Failure { exit: :bad_input, message: "--put {e.put}: {e.problem.message}" }
   }
@@ -231,6 +238,27 @@ fn print_deals(level: Level, options: DealOptions, max_megabytes: Int) {
           + report.shown(level, deal, options.show_move)
   }
 
+  // Every board has the put tiles, and the draw leaves out no filling that has them. Its moves are
+  // those of the level as it was drawn, so they may swap a put tile.
+  claim before print(_) {
+    last dealer.deal returned some(deal) and puts.has_puts(deal.board, level, options.puts)
+  }
+
+  claim before dealer.deal(played, pinned, _, _, _) {
+    played == level and puts.pins(pinned, level, options.puts)
+  }
+
+  // A mistake in the puts is refused before anything is printed.
+  claim before pin_puts(drawn, wanted) { drawn == level and wanted == options.puts }
+  claim if not puts.are_allowed(level, options.puts) {
+    fails Failure { exit: :bad_input, .. } and print never called
+  }
+
+  // Without puts, it deals from the level itself, and with no shortlists.
+  claim before dealer.deal(_, pinned, source, _, _) {
+    if options.puts.is_empty() { pinned == level and source is not :wide(some(_)) }
+  }
+
   claim before dealer.deal(_, _, source, attempts, _) {
     (source is :wide(_)) == options.wide
       and attempts == (options.attempts else if options.wide { 1_000_000 } else { 1000 })
@@ -240,7 +268,9 @@ fn print_deals(level: Level, options: DealOptions, max_megabytes: Int) {
 
   // Running out of attempts is never reported as there being no board.
   claim if fails Failure { exit: :no_filling, .. } {
-    last pin_puts returned pinned and has_no_filling(pinned)
+    every board: Board {
+      not (fills(board, level) and puts.has_puts(board, level, options.puts) and is_quiet(board))
+    }
   }
 
   claim (fails Failure { exit: :gave_up, .. }) == dealer.deal returned none

@@ -4,11 +4,34 @@
 //
 // The lists are made before any tile is drawn, and leave out no filling, so they favor none.
 import ./levels { Level, Tile }
-import ./rules { is_line }
+import ./rules { Board, fills, is_line, is_quiet, tile_at }
+import ./states { is_choice }
 
 pub data Shortlists { rows: List<List<List<Tile>>> }
 
+// The list has only tiles that the cell can hold, none of them twice, and every filling's is there.
+spec fn is_fair(tiles: [Tile], level: Level, row: Int, column: Int) -> Bool {
+  tiles.size > 0
+    and (every at, tile in tiles {
+      is_choice(level, row, column, tile) and every earlier in 0..at { tiles[earlier] != tile }
+    })
+    and every board: Board {
+      if fills(board, level) and is_quiet(board) { tiles.has(tile_at(board, row, column)) }
+    }
+}
+
+pub spec fn are_fair(lists: Shortlists?, level: Level) -> Bool {
+  if lists is some(short) {
+    short.rows.size == level.rows.size and every row, cells in short.rows {
+      cells.size == level.width
+        and every column, tiles in cells { is_fair(tiles, level, row, column) }
+    }
+  }
+}
+
 pub fn of(level: Level) -> Shortlists {
+  claim are_fair(result, level)
+
   Shortlists {
     rows: List.filled_by(level.height(), row => {
       List.filled_by(level.width, column => shortlist(level, row, column))
@@ -17,6 +40,9 @@ pub fn of(level: Level) -> Shortlists {
 }
 
 fn shortlist(level: Level, row: Size, column: Size) -> List<Tile> {
+  proved require row < level.rows.size and column < level.width
+  claim is_fair(result, level, row, column)
+
   choices = level.choices(row, column)
   left = choices.filter(tile => not is_ruled_out(level, row, column, tile))
 
@@ -25,6 +51,10 @@ fn shortlist(level: Level, row: Size, column: Size) -> List<Tile> {
 }
 
 fn is_ruled_out(level: Level, row: Size, column: Size, tile: Tile) -> Bool {
+  claim every board: Board {
+    if result and fills(board, level) and is_quiet(board) { tile_at(board, row, column) != tile }
+  }
+
   completes_line(tile, steps => level.cell(row, column + steps).fixed_tile())
     or completes_line(tile, steps => level.cell(row + steps, column).fixed_tile())
 }
