@@ -56,13 +56,38 @@ its second cell in 27.3% of its fillings, and in every dealt board.
 | `--attempts N` | deal, odds `--wide` | Allows N tries for each board or filling (1,000 by default, or 1,000,000 with `--wide`) |
 | `--seed N` | deal, odds `--wide` | Repeats a run. Without it, the seed is printed on standard error |
 | `--show-move` | deal | Prints a legal move below each board |
+| `--put ROW,COLUMN,COLOR` | deal | Starts every board with that color in that cell. Give it once for each cell |
 | `--memory MB` | all | Refuses a level whose sweep would need more (4,000 by default). Printed text is extra. It has no effect with `--wide` |
 
 It exits with 1 if the attempts ran out, though a playable board may exist. It exits with 2 for a
 bad option, or a level that's unreadable or too large, with 3 if every filling has a line (`count`
 just prints 0), and with 4 if output was lost. A closed pipe, as after `| head`, ends it with 141.
-With `--wide`, 3 means just that the fixed tiles alone make a line, and any other level with no
-filling runs out of attempts.
+With `--wide`, 3 means just that the fixed and put tiles alone make a line, and any other level with
+no filling runs out of attempts.
+
+## Scripting an opening
+
+`--put 3,4,R` starts every board with R in row 3, column 4, counting from 1 as `--show-move` does.
+Unlike a fixed tile, a put tile can be swapped. The rest is dealt as usual, evenly among the playable
+boards that have the put tiles. This sets up a first move in the top row:
+
+    $ tmp/quiet-boards deal levels/meadow.txt --wide --seed 1 --show-move \
+        --put 1,3,G --put 1,4,G --put 1,5,Y --put 1,6,G
+    ##GGYGY##
+    #YYBGBPO#
+    YBYOGYOYR
+    YBPRBRPOG
+    RRBO#ROBG
+    RYOBYBPBR
+    YRPRPGGYR
+    #PYGOPOB#
+    ##YGBBY##
+    swap row 1, column 4 right
+
+A put is refused with exit code 2 if it's malformed, outside the level, or of a color that the level
+doesn't name, if another gives its cell a different color, or if it's on a hole or on a fixed tile of
+another color. Repeating a put is harmless, and so is putting a fixed tile's own color on it, which
+leaves it fixed. Puts that make a line deal nothing, and exit with 3.
 
 ## Full-size levels
 
@@ -94,7 +119,8 @@ levels/meadow.txt is 9 by 9, in six colors:
 
 **One try** gives every open cell one of the colors, each as likely as the others. If that makes a
 line, the whole board is thrown away, and `deal` also throws away one with no move. Nothing is
-mended, so no board is favored.
+mended, so no board is favored. With `--put`, a cell's colors leave out any that would make a line
+with two put or fixed tiles, so even a closely scripted 9 by 9 in six colors takes few tries.
 
 **It stops being practical** when nearly every try has a line, which depends on a level's area and
 not its width. These are the largest open squares that it handles well:
@@ -140,8 +166,8 @@ board. A 14 by 14 of small islands with no move takes a minute and a half to giv
 
 A *filling* is a board that has the level's holes and fixed tiles, one of its colors in every other
 cell, and no ready-made line. src/rules.stet defines that, src/moves.stet defines a move, and the
-claims in src/main.stet tie each command to them. The proofs cover levels of any size, swept either
-way.
+claims in src/main.stet tie each command to them. With `--put`, only a board that has the put tiles
+counts as a filling. The proofs cover levels of any size, swept either way.
 
 **Proved:**
 - A level that's accepted has the colors, holes, open cells and fixed tiles that its text drew, and
@@ -158,20 +184,26 @@ way.
   only tested.
 - With `--wide`, a try colors each open cell by one random number below the number of colors. It's
   thrown away only if no filling has the tiles drawn so far, and the first filling that has a move
-  is dealt unchanged. So that too is as even as those numbers are.
+  is dealt unchanged. So that too is as even as those numbers are. With `--put`, the number picks
+  from a list that's made beforehand, which has no color twice and every color that a filling has
+  in that cell.
 - An estimate's numbers are how many of its sample have that color in that cell. The sample has as
   many fillings as you asked for, and passes over none that a try gave. An open cell's entry starts
   with `~`, and a fixed tile's is its `0` or `100`. Rounding the entries, and putting them in their
   grids, is only tested.
 - Every dealt board is a filling, and has a swap of two neighbors, neither of them fixed, that makes
   a line. The search for a move never misses one, and finds the first in reading order.
+- Every dealt board has each put tile where you asked for it, and the search for a move treats a put
+  tile like any other in an open cell. Puts are refused, with no board printed, just when one is
+  outside the level, isn't of its colors, or would change a hole, a fixed tile or another put.
+  Reading `ROW,COLUMN,COLOR` from the command line is only tested.
 - `deal` prints each board that it deals once, with that first move if you ask, and puts nothing
   else on standard output. Different boards never print alike. If it succeeds, it has printed as
   many as you asked for.
 - The dealer stays within the attempt limit. It gives up only after that many tries, none of which
   gave a filling with a move. A sample gives up only after that many in a row gave no filling.
 - A run stops for lack of any filling only if the level has none. With `--wide`, it does so just
-  when the fixed tiles make a line.
+  when the fixed and put tiles make a line.
 
 **Checked at run time:** the sweep's arithmetic and indexes. The proofs say that its answers are
 right, and not that it always gets to one. If a sum overflowed, the program would stop with a panic
@@ -184,6 +216,7 @@ and not print a wrong number.
   `--wide` and without.
 - That `--wide` takes under 5 seconds and 100 MB for 100 boards of an open 12 by 12 in five to eight
   colors or a 10 by 10 in four, and for the odds of a 9 by 9 in five. test/wide.sh needs GNU time.
+- That `--wide` deals a 9 by 9 in six colors within the default attempts, with 12 to 54 put tiles.
 - That the sweep finishes without a panic, on levels up to an open 8 by 8 in four colors.
 - That the memory estimate covers the sweep's real peak. test/memory.sh measures that on 41 levels,
   and is skipped on a machine without GNU time.
