@@ -42,8 +42,8 @@ until the owner says otherwise:
   and an exact figure that would only round to those is shown as `<0.1` or `>99.9`.
 - In an estimate every open cell has a `~`, from `~0.0` to `~100.0`, even if its color is forced.
   The sample is drawn evenly and independently from all fillings, with a move or without.
-- With `--wide`, exit code 3 means just that the fixed tiles and any put tiles alone make a line. Any
-  other level with no filling runs out of attempts.
+- With `--wide`, exit code 3 means just that the fixed tiles and any put tiles alone make a line.
+  Any other level with no filling runs out of attempts.
 - With `--wide` and `--put`, a try never takes a color that two put or fixed tiles rule out, unless
   they rule out every color. So a seed deals other boards than with the same tiles drawn as fixed.
 - With `--wide`, tries that have a line and tries that have no move count against the same limit,

@@ -68,26 +68,26 @@ no filling runs out of attempts.
 ## Scripting an opening
 
 `--put 3,4,R` starts every board with R in row 3, column 4, counting from 1 as `--show-move` does.
-Unlike a fixed tile, a put tile can be swapped. The rest is dealt as usual, evenly among the playable
-boards that have the put tiles. This sets up a first move in the top row:
+Unlike a fixed tile, a put tile can be swapped. The rest is dealt as usual, evenly among the
+playable boards that have the put tiles. This leaves three greens one swap from a line:
 
-    $ tmp/quiet-boards deal levels/meadow.txt --wide --seed 1 --show-move \
+    $ tmp/quiet-boards deal levels/meadow.txt --wide --seed 3 --show-move \
         --put 1,3,G --put 1,4,G --put 1,5,Y --put 1,6,G
-    ##GGYGY##
-    #YYBGBPO#
-    YBYOGYOYR
-    YBPRBRPOG
-    RRBO#ROBG
-    RYOBYBPBR
-    YRPRPGGYR
-    #PYGOPOB#
-    ##YGBBY##
-    swap row 1, column 4 right
+    ##GGYGP##
+    #PPOPYBG#
+    RBRGYPRGB
+    PPYRORBRO
+    PBOO#YYBO
+    RBGBGBORY
+    BRBYBPBBY
+    #RYGGPGB#
+    ##PYGGP##
+    swap row 1, column 5 right
 
 A put is refused with exit code 2 if it's malformed, outside the level, or of a color that the level
-doesn't name, if another gives its cell a different color, or if it's on a hole or on a fixed tile of
-another color. Repeating a put is harmless, and so is putting a fixed tile's own color on it, which
-leaves it fixed. Puts that make a line deal nothing, and exit with 3.
+doesn't name, if another gives its cell a different color, or if it's on a hole or on a fixed tile
+of another color. Repeating a put is harmless, and so is putting a fixed tile's own color on it,
+which leaves it fixed. Puts that make a line deal nothing, and exit with 3.
 
 ## Full-size levels
 
