@@ -171,45 +171,43 @@ counts as a filling. The proofs cover levels of any size, swept either way.
 
 **Proved:**
 - A level that's accepted has the colors, holes, open cells and fixed tiles that its text drew, and
-  it's the one that the command answers for.
-- Its rows were drawn on consecutive lines, all with the same indentation. So cells are neighbors in
-  the level just when they were drawn next to each other, across or down.
+  it's the one that the command answers for. Its cells are neighbors just when they were drawn next
+  to each other, across or down.
 - The count that's printed is exactly the number of fillings.
-- Without `--wide`, the numbers behind the odds are exact: each is how many fillings have that color
-  in that cell. Writing them out, as grids or percentages, is only tested.
-- Each filling has exactly one number below the count, and each such number gives its filling and
-  never a panic.
-- Without `--wide`, each attempt takes the filling of one random number below the count, and the
-  first that has a move is dealt unchanged. So dealing is as even as those numbers are, which is
-  only tested.
-- With `--wide`, a try colors each open cell by one random number below the number of colors. It's
-  thrown away only if no filling has the tiles drawn so far, and the first filling that has a move
-  is dealt unchanged. So that too is as even as those numbers are. With `--put`, the number picks
-  from a list that's made beforehand, which has no color twice and every color that a filling has
-  in that cell.
-- An estimate's numbers are how many of its sample have that color in that cell. The sample has as
-  many fillings as you asked for, and passes over none that a try gave. An open cell's entry starts
-  with `~`, and a fixed tile's is its `0` or `100`. Rounding the entries, and putting them in their
-  grids, is only tested.
-- Every dealt board is a filling, and has a swap of two neighbors, neither of them fixed, that makes
-  a line. The search for a move never misses one, and finds the first in reading order.
-- Every dealt board has each put tile where you asked for it, and the search for a move treats a put
-  tile like any other in an open cell. Puts are refused, with no board printed, just when one is
-  outside the level, isn't of its colors, or would change a hole, a fixed tile or another put.
-  Reading `ROW,COLUMN,COLOR` from the command line is only tested.
-- `deal` prints each board that it deals once, with that first move if you ask, and puts nothing
-  else on standard output. Different boards never print alike. If it succeeds, it has printed as
-  many as you asked for.
-- The dealer stays within the attempt limit. It gives up only after that many tries, none of which
-  gave a filling with a move. A sample gives up only after that many in a row gave no filling.
-- A run stops for lack of any filling only if the level has none. With `--wide`, it does so just
-  when the fixed and put tiles make a line.
+- Without `--wide`, the number behind each of the odds is exactly how many fillings have that color
+  in that cell. With `--wide`, it's how many of the sample do. The sample has as many fillings as
+  you asked for, and skips none that a try gave.
+- Every dealt board is a filling, and has a move: a swap of two neighbors, neither of them fixed,
+  that makes a line. The search for a move never misses one, and finds the first in reading order.
+- Every dealt board has each put tile where you asked for it, and a move may swap a put tile that's
+  in an open cell.
+- The check on puts refuses just those that are outside the level, aren't of its colors, or would
+  change a hole, a fixed tile or another put. No board is then printed.
+- Dealing favors no playable board, so long as the random numbers are even and independent. The
+  first filling that turns up with a move is dealt unchanged, and each try is fair:
+  - Without `--wide`, it draws one number below the count. Each filling has exactly one such number,
+    and each number gives its filling without a panic.
+  - With `--wide`, it draws one number for each open cell, to pick its color. It's dropped only if
+    no filling has the tiles drawn so far. With `--put`, it picks from a list that's made beforehand,
+    which has each color that a filling could have there, and none twice.
+- `deal` prints each board that it deals once, with its first move if you ask, and nothing else on
+  standard output. Different boards never print alike. If it succeeds, it has printed as many as you
+  asked for.
+- `deal` stays within the attempt limit, and gives up only after that many tries in a row gave no
+  playable board. A sample gives up only after that many in a row gave no filling.
+- A run stops for lack of any filling only if there's none. With `--wide`, it does so just when the
+  fixed and put tiles make a line.
 
 **Checked at run time:** the sweep's arithmetic and indexes. The proofs say that its answers are
 right, and not that it always gets to one. If a sum overflowed, the program would stop with a panic
 and not print a wrong number.
 
 **Only tested:**
+- What `odds` prints from its proved numbers: working out the percentages, and putting each figure
+  in the right cell of the right color's grid. The code that writes one estimate is proved to give
+  an open cell a `~`, and a fixed tile its `0` or `100`, but not to be handed the right cell.
+- That good input gets an answer. No proof says that a well-drawn level is accepted, or that a run
+  with good puts isn't refused for another reason, such as the level's size.
 - That the random numbers are even and independent. They come from a pseudorandom generator with a
   64-bit seed. The tests look at every bit of large ones, run a chi-squared test on small levels,
   and compare thousands of boards with each cell's odds on levels whose count passes 64 bits, with
@@ -220,7 +218,7 @@ and not print a wrong number.
 - That the sweep finishes without a panic, on levels up to an open 8 by 8 in four colors.
 - That the memory estimate covers the sweep's real peak. test/memory.sh measures that on 41 levels,
   and is skipped on a machine without GNU time.
-- Reading the file and the options, that a well-drawn level is accepted, which fault is reported for
-  one that isn't, the wording of messages and the exit codes.
+- Reading the file and the options, including each `--put`. Also that a seed repeats a run, which
+  fault is reported for a badly drawn level, the wording of messages and the exit codes.
 
 The count, the odds, the estimates and the deals are also compared with a brute-force model on small levels.
