@@ -49,3 +49,32 @@ Each of these follows from README.md or NOTES.md, so I don't count it as a bug. 
 5. **Should a scripted opening be able to rule out other moves?** With the README's four puts,
    `--show-move` named another swap than the scripted one for 35 of the seeds from 1 to 100. A
    tutorial can't take the printed move for its own.
+
+## 2027-01-08, at 971f3d6: no bug found
+
+### What I tried
+This review looked where the one above didn't.
+- Speed without `--put`, against the build from before that option. Ten commands printed the same,
+  and their times differed only by noise. On three, instruction counts were within 1%.
+- 250 random levels up to 60 cells long, drawn down or across, against a separate model that counts
+  by rows. Counts of up to 358 bits, exact odds and percentages all agreed, including 12 ties in
+  rounding. So did `<0.1` and `>99.9`, on three levels built to have known odds.
+- 6,000 levels with stray white space, blank lines or cuts, against a reader written from NOTES.md.
+  Both accepted the same ones, and named the same line and fault for the rest.
+- Boards from neighboring seeds, and pairs of successive boards, with and without `--wide` and
+  `--put`. Chi-squared tests showed no bias, and the printed seed repeated each of 120 runs. Of 7,600
+  estimates, 97.6% were within the README's 1 point, and none was off by 2.
+- Levels read through links, a named pipe and a slow pipe, odd file names, and dealt boards piped
+  back in. Also a slow reader, a file size limit, interrupts, and about 30 ways to spell the options.
+  Memory didn't grow over 300,000 boards or 500,000 samples.
+- The sizes in both of the README's tables, long levels such as 5 by 200 and 4 by 600, and 84 shaped
+  levels such as rings and frames. `--wide` met its table. The sweeps that I timed from the other
+  table took about three times as long here, as did the older build's on the 7 by 7.
+
+### For the owner to decide
+README.md names this gap, so I don't count it as a bug. The five questions above are still open.
+
+1. **Should `deal` suggest `--wide` when it's slow, as it does when it refuses?** Take a 9 by 9 in
+   `RGBYPO` with only its 32 edge cells open. `count` takes 1.3 s, and `deal --seed 1 -n 100` takes
+   68 s with no advice. With `--wide`, 100 boards take under 0.01 s. In seven colors, the same ring
+   is refused at once with the advice to use `--wide`, so the easier level has the longer wait.
