@@ -250,6 +250,42 @@ test "--wide deals a closely scripted 9 by 9 within the default attempts" with s
   })
 }
 
+test "--wide deals and samples a 9 by 9 with many fixed pairs, by default" with scenarios {
+  rows = "RR.GG.BB./RR.GG.BB./........./GG.BB.RR./GG.BB.RR./........./BB.RR.GG./BB.RR.GG./........."
+  level = Sample { colors: "RGBYPO", rows: model.drawing(rows) }.text()
+  with_tool(() => {
+    dealt = run_command("deal - --wide --seed 1 -n 100", input: level)
+    expect (dealt.exit_code, dealt.stderr) == (0, "")
+    expect dealt == run_command("deal - --wide --seed 1 -n 100 --put 1,1,R", input: level)
+
+    sampled = run_command("odds - --wide --seed 1 --samples 100", input: level)
+    expect (sampled.exit_code, sampled.stderr) == (0, "")
+  })
+}
+
+test "--wide deals a level whose fixed pairs force nearly every open cell" with scenarios {
+  (pairs, filled) = (".GG.RR".repeat(4) + ".GG", "BGGBRR".repeat(4) + "BGG")
+  holes = "##GG" + "#".repeat(30)
+  board = "RRBR#RR{filled}\n##GG#RR{filled}\n{holes}\nswap row 1, column 3 right\n"
+  with_tool(() => {
+    expect run_command(
+      "deal - --wide -n 2 --seed 1 --show-move",
+      input: "colors RGB\nRR..#RR{pairs}\n##GG#RR{pairs}\n{holes}\n",
+    ) == CommandResult { stdout: "{board}\n{board}" }
+  })
+}
+
+test "--wide samples a level whose fixed pairs force every open cell" with scenarios {
+  rows = model.drawing("RR.GG.RR.GG.RR.GG.RR.GG.RR/GG.RR.GG.RR.GG.RR.GG.RR.GG")
+  sample = Sample { colors: "RGB", rows }
+  expected = estimate_from(sample, rows.map(row => row.replace(".", "B")))
+    .replace("sample of 1", "sample of 200")
+  with_tool(() => {
+    printed = run_command("odds - --wide --samples 200 --seed 1", input: sample.text())
+    expect (printed.exit_code, unpadded(printed.stdout)) == (0, unpadded(expected))
+  })
+}
+
 test "a seed repeats a run, and one without a seed says which it took" with scenarios {
   command = each("deal garden -n 2", "deal garden -n 2 --wide", "odds garden --wide --samples 50")
   with_tool(() => {
