@@ -6,7 +6,7 @@ import ./fillings { Fillings }
 import ./levels { Level }
 import ./moves { Move, is_earliest, is_legal }
 import ./rules { Board, fills, is_quiet, lists_fillings }
-import ./shortlists { Shortlists, are_fair }
+import ./shortlists { Shortlists, are_fair, spare_tries }
 import ./wide
 
 // A board, and one of the moves that it offers.
@@ -23,7 +23,7 @@ pub type Source = numbered(Fillings) | wide(Shortlists?)
 pub spec fn serves(source: Source, level: Level) -> Bool {
   match source {
     :numbered(fillings) => lists_fillings(fillings.boards(), level) and fillings.boards().size > 0
-    :wide(lists) => are_fair(lists, level)
+    :wide(lists) => are_fair(lists, level) and spare_tries(lists, level)
   }
 }
 

@@ -3,7 +3,7 @@
 // try would have a line.
 //
 // The lists are made before any tile is drawn, and leave out no filling, so they favor none.
-import ./levels { Level, Tile }
+import ./levels { Cell, Level, Tile }
 import ./rules { Board, fills, is_line, is_quiet, tile_at }
 import ./states { is_choice }
 
@@ -29,8 +29,47 @@ pub spec fn are_fair(lists: Shortlists?, level: Level) -> Bool {
   }
 }
 
+spec fn are_both(a: Cell, b: Cell, tile: Tile) -> Bool {
+  a is :fixed(color) and a == b and tile == color
+}
+
+// Here the tile would make a line with two fixed tiles.
+spec fn joins_a_pair(level: Level, row: Int, column: Int, tile: Tile) -> Bool {
+  are_both(level.cell(row, column - 2), level.cell(row, column - 1), tile)
+    or are_both(level.cell(row, column - 1), level.cell(row, column + 1), tile)
+    or are_both(level.cell(row, column + 1), level.cell(row, column + 2), tile)
+    or are_both(level.cell(row - 2, column), level.cell(row - 1, column), tile)
+    or are_both(level.cell(row - 1, column), level.cell(row + 1, column), tile)
+    or are_both(level.cell(row + 1, column), level.cell(row + 2, column), tile)
+}
+
+// Two fixed tiles rule a color out of an open cell.
+pub spec fn rules_out_a_color(level: Level) -> Bool {
+  any row: Size, column: Size, tile: Tile {
+    level.cell(row, column) is :open and joins_a_pair(level, row, column, tile)
+  }
+}
+
+// The list has no tile that two fixed tiles rule out, unless they rule out all of the cell's.
+spec fn is_short(tiles: [Tile], level: Level, row: Size, column: Size) -> Bool {
+  (every tile in tiles { not joins_a_pair(level, row, column, tile) }) or every tile: Tile {
+    if is_choice(level, row, column, tile) { joins_a_pair(level, row, column, tile) }
+  }
+}
+
+// No try is spent on a color that two fixed tiles rule out. Without lists, it may take any color.
+pub spec fn spare_tries(lists: Shortlists?, level: Level) -> Bool {
+  if lists is some(short) {
+    every row, cells in short.rows {
+      every column, tiles in cells { is_short(tiles, level, row, column) }
+    }
+  } else {
+    not rules_out_a_color(level)
+  }
+}
+
 pub fn of(level: Level) -> Shortlists {
-  claim are_fair(result, level)
+  claim are_fair(result, level) and spare_tries(result, level)
 
   Shortlists {
     rows: List.filled_by(level.height(), row => {
@@ -41,7 +80,7 @@ pub fn of(level: Level) -> Shortlists {
 
 fn shortlist(level: Level, row: Size, column: Size) -> List<Tile> {
   proved require row < level.rows.size and column < level.width
-  claim is_fair(result, level, row, column)
+  claim is_fair(result, level, row, column) and is_short(result, level, row, column)
 
   choices = level.choices(row, column)
   left = choices.filter(tile => not is_ruled_out(level, row, column, tile))
@@ -51,6 +90,7 @@ fn shortlist(level: Level, row: Size, column: Size) -> List<Tile> {
 }
 
 fn is_ruled_out(level: Level, row: Size, column: Size, tile: Tile) -> Bool {
+  claim result == joins_a_pair(level, row, column, tile)
   claim every board: Board {
     if result and fills(board, level) and is_quiet(board) { tile_at(board, row, column) != tile }
   }

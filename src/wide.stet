@@ -6,7 +6,7 @@
 import random { Rng }
 import ./levels { Cell, Color, Level, Tile }
 import ./rules { Board, fills, is_line, is_quiet, tile_at }
-import ./shortlists { Shortlists, are_fair }
+import ./shortlists { Shortlists, are_fair, spare_tries }
 import ./states { is_choice }
 
 spec fn are_fixed_alike(a: Cell, b: Cell, c: Cell) -> Bool { a is :fixed(_) and a == b and a == c }
@@ -38,7 +38,7 @@ spec fn has_drawn_tiles(rows: [List<Tile>]) -> Bool {
 // With shortlists, each open cell's color comes from its list and not from the whole palette. This
 // and `draw_tile` are inline so that a try without them doesn't test for them at every cell.
 pub inline fn try_filling(level: Level, lists: Shortlists?, edit rng: Rng) -> Board? {
-  proved require are_fair(lists, level)
+  proved require are_fair(lists, level) and spare_tries(lists, level)
   claim if result is some(board) { fills(board, level) and is_quiet(board) }
 
   // It draws each cell once, in reading order, and the board has just the tiles that were drawn.
