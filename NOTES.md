@@ -44,8 +44,8 @@ until the owner says otherwise:
   The sample is drawn evenly and independently from all fillings, with a move or without.
 - With `--wide`, exit code 3 means just that the fixed tiles and any put tiles alone make a line.
   Any other level with no filling runs out of attempts.
-- With `--wide` and `--put`, a try never takes a color that two put or fixed tiles rule out, unless
-  they rule out every color. So a seed deals other boards than with the same tiles drawn as fixed.
+- With `--wide`, a try never takes a color that two fixed or put tiles rule out, unless they rule
+  out every color. A put that repeats a fixed tile doesn't change the boards that a seed deals.
 - With `--wide`, tries that have a line and tries that have no move count against the same limit,
   which starts again for each board, or each filling of a sample.
 - If the attempts run out partway through a sample, no estimate is printed.

@@ -100,9 +100,9 @@ levels/meadow.txt is 9 by 9, in six colors:
     ##ROYGG##
     #GOPGBOG#
     GGOGBGPBP
-    OBGRGRGRG
+    OBGRBRGRG
     RBGB#OYPO
-    BRYBPBGPR
+    BRYBOBGPR
     RBBGBOBOP
     #YBBPRGR#
     ##PRYOG##
@@ -112,15 +112,15 @@ levels/meadow.txt is 9 by 9, in six colors:
     Estimated from a sample of 10000
 
     Percent with R:
-        #      #  ~16.7  ~16.2  ~16.1  ~16.8  ~16.3      #      #
-        #  ~16.9  ~16.8  ~14.8  ~16.6  ~14.8  ~15.6  ~16.7      #
-    ~17.3  ~17.2  ~17.2  ~12.4  ~17.8  ~12.6  ~16.6  ~16.8  ~16.6
-    ~16.9  ~13.8  ~15.3    100   ~0.0    100  ~14.8  ~15.1  ~17.9
+        #      #  ~16.5  ~16.6  ~16.4  ~16.3  ~17.2      #      #
+        #  ~17.1  ~16.8  ~15.2  ~16.8  ~15.1  ~16.9  ~16.6      #
+    ~17.2  ~17.2  ~17.0  ~12.1  ~17.6  ~13.0  ~16.2  ~16.4  ~16.6
+    ~17.0  ~14.1  ~15.1    100   ~0.0    100  ~14.8  ~14.9  ~17.6
 
 **One try** gives every open cell one of the colors, each as likely as the others. If that makes a
 line, the whole board is thrown away, and `deal` also throws away one with no move. Nothing is
-mended, so no board is favored. With `--put`, a cell's colors leave out any that would make a line
-with two put or fixed tiles, so even a closely scripted 9 by 9 in six colors takes few tries.
+mended, so no board is favored. A cell's colors leave out any that would make a line with two fixed
+or put tiles, so even a 9 by 9 in six colors that's full of such pairs takes few tries.
 
 **It stops being practical** when nearly every try has a line, which depends on a level's area and
 not its width. These are the largest open squares that it handles well:
@@ -131,10 +131,10 @@ not its width. These are the largest open squares that it handles well:
 | Side, for the odds in about 10 s or less | 7 | 9 | 11 | 13 | 15 | 16 |
 
 One more cell on a side than the first row gives takes from 3 to over 20 times the tries, the most
-in three colors, and the default attempts then often run out. Holes help, and pairs of fixed tiles
-hinder. An open 12 by 12 in five colors takes 0.2 s for 100 boards, and an open 9 by 9 takes 0.4 s
-for its odds, each in a few megabytes at most. A level with no move uses up all of its tries, which
-takes about 20 s for a 12 by 12 of small islands.
+in three colors, and the default attempts then often run out. Holes help. An open 12 by 12 in five
+colors takes 0.2 s for 100 boards, and an open 9 by 9 takes 0.4 s for its odds, each in a few
+megabytes at most. A level with no move uses up all of its tries, which takes about 20 s for a
+12 by 12 of small islands.
 
 **An estimate is likely to be off** by less than 100/√N percentage points with N samples, before
 rounding: at least 19 figures in 20 are that close. That's 1 point by default, and 0.1 for a million
@@ -188,8 +188,10 @@ counts as a filling. The proofs cover levels of any size, swept either way.
   - Without `--wide`, it draws one number below the count. Each filling has exactly one such number,
     and each number gives its filling without a panic.
   - With `--wide`, it draws one number for each open cell, to pick its color. It's dropped only if
-    no filling has the tiles drawn so far. With `--put`, it picks from a list that's made beforehand,
-    which has each color that a filling could have there, and none twice.
+    no filling has the tiles drawn so far. It picks from the palette, or from a list that's made
+    beforehand, which has each color that a filling could have there, and none twice.
+- No try with `--wide` gives a cell a color that would make a line with two fixed or put tiles,
+  unless every color would. On a level where no color would, tries pick from the palette.
 - `deal` prints each board that it deals once, with its first move if you ask, and nothing else on
   standard output. Different boards never print alike. If it succeeds, it has printed as many as you
   asked for.
@@ -214,7 +216,8 @@ and not print a wrong number.
   `--wide` and without.
 - That `--wide` takes under 5 seconds and 100 MB for 100 boards of an open 12 by 12 in five to eight
   colors or a 10 by 10 in four, and for the odds of a 9 by 9 in five. test/wide.sh needs GNU time.
-- That `--wide` deals a 9 by 9 in six colors within the default attempts, with 12 to 54 put tiles.
+- That `--wide` deals a 9 by 9 in six colors within the default attempts, with 12 to 54 put tiles,
+  and deals and samples one with 36 fixed tiles in pairs.
 - That the sweep finishes without a panic, on levels up to an open 8 by 8 in four colors.
 - That the memory estimate covers the sweep's real peak. test/memory.sh measures that on 41 levels,
   and is skipped on a machine without GNU time.

@@ -7,6 +7,7 @@ test "a large sample is near the model's odds, which include the fillings with n
     ("RGB", "R..."),
     ("RGB", "..."),
     ("RGB", "..R/.#./R.R"),
+    ("RGBY", "RR.GG/.#.#./##.##"),
     ("RGBYP", "P./../.P"),
     ("RGBYPOWK", "K.K/W../#.W"),
   )
@@ -27,8 +28,8 @@ test "a large sample is near the model's odds, which include the fillings with n
 }
 
 test "the limit on attempts starts again for each filling" {
-  // A third of this level's tries have a line.
-  level = level_of("RR.")
+  // A ninth of this level's tries have a line.
+  level = level_of("R..")
   var rng = random.new(1)
   expect of(level, 1000, 20, edit rng).rows[0][2].sum() == 1000
   expect of(level, 1000, 1, edit rng) fails OutOfAttempts { .. }

@@ -13,7 +13,7 @@ import ./plans { Keeping, Plan }
 import ./puts { Put }
 import ./report
 import ./rules { Board, fills, is_quiet, lists_fillings }
-import ./shortlists
+import ./shortlists { rules_out_a_color }
 import ./sweep
 import ./wide { fixed_tiles_line_up }
 
@@ -254,9 +254,10 @@ fn print_deals(level: Level, options: DealOptions, max_megabytes: Int) {
     fails Failure { exit: :bad_input, .. } and print never called
   }
 
-  // Without puts, it deals from the level itself, and with no shortlists.
+  // Without puts, it deals from the level itself. It has shortlists only if a color is ruled out.
   claim before dealer.deal(_, pinned, source, _, _) {
-    if options.puts.is_empty() { pinned == level and source is not :wide(some(_)) }
+    (if options.puts.is_empty() { pinned == level })
+      and if source is :wide(some(_)) { rules_out_a_color(pinned) }
   }
 
   claim before dealer.deal(_, _, source, attempts, _) {
@@ -287,9 +288,7 @@ fn print_deals(level: Level, options: DealOptions, max_megabytes: Int) {
   has_puts = not options.puts.is_empty()
   source: dealer.Source = if options.wide {
     refuse_fixed_line(pinned, has_puts)
-
-    // Shortlists would change the boards that a seed deals, so a plain deal has none.
-    :wide(if has_puts { shortlists.of(pinned) } else { none })
+    :wide(shortlists.of(pinned))
   } else {
     advice = ". With --wide, it can be dealt without a count"
     fillings = Fillings(plan_sweep(pinned, :every_row, max_megabytes, advice))

@@ -312,11 +312,22 @@ test "when the attempts run out, it doesn't say that no playable board exists" w
   })
 }
 
-test "without --put, a seed deals the wide board that it always has" with scenarios {
-  // Pairs of this level's fixed tiles rule out some colors, which such a deal still tries.
+test "where no color is ruled out, a seed gives the wide results that it always has"
+    with scenarios {
+  first = "#GBRR#\nGYRBYY\nYBB#YR\nGYRRGG\nswap row 3, column 1 right\n"
+  second = "#RGBG#\nGBRBYG\nRBY#YY\nRYBRBY\nswap row 2, column 5 right\n"
   with_tool(() => {
-    expect run_command("deal - --wide --seed 1", input: "colors RGBY\nRR....\n..G.G.\n")
-      == CommandResult { stdout: "RRYGGB\nRRGYGG\n" }
+    expect run_command("deal garden --wide -n 2 --seed 1 --show-move")
+      == CommandResult { stdout: "{first}\n{second}" }
+    expect run_command("odds garden --wide --seed 1").stdout.lines()[3]
+      == "    #  ~25.7  ~21.3  ~25.4  ~26.2      #"
+  })
+}
+
+test "with --put, a seed deals the wide board that it always has" with scenarios {
+  with_tool(() => {
+    expect run_command("deal - --wide --seed 1 --put 1,1,R", input: "colors RGBY\nRR....\n..G.G.\n")
+      == CommandResult { stdout: "RRYBYY\nYBGBGY\n" }
   })
 }
 

@@ -1,6 +1,6 @@
 // Lists the colors that are worth trying in each cell, which leaves out any that would make a line
-// with two fixed tiles. A closely scripted opening has so many such pairs that nearly every wide
-// try would have a line.
+// with two fixed tiles. A level or a scripted opening can have so many such pairs that nearly every
+// wide try would have a line.
 //
 // The lists are made before any tile is drawn, and leave out no filling, so they favor none.
 import ./levels { Cell, Level, Tile }
@@ -68,14 +68,39 @@ pub spec fn spare_tries(lists: Shortlists?, level: Level) -> Bool {
   }
 }
 
-pub fn of(level: Level) -> Shortlists {
+// Returns none if every open cell keeps the whole palette, since a try is quicker without lists.
+pub fn of(level: Level) -> Shortlists? {
   claim are_fair(result, level) and spare_tries(result, level)
+  claim if result is not none { rules_out_a_color(level) }
 
+  if not has_ruled_out_color(level) { return none }
   Shortlists {
     rows: List.filled_by(level.height(), row => {
       List.filled_by(level.width, column => shortlist(level, row, column))
     }),
   }
+}
+
+fn has_ruled_out_color(level: Level) -> Bool {
+  claim result == rules_out_a_color(level)
+
+  for row, cells in level.rows {
+    for column, cell in cells {
+      if cell is :open and loses_a_color(level, row, column) { return true }
+    }
+  }
+
+  false
+}
+
+// Only the color of a fixed neighbor can be ruled out, so it needn't try the others.
+fn loses_a_color(level: Level, row: Size, column: Size) -> Bool {
+  claim result == any tile: Tile { joins_a_pair(level, row, column, tile) }
+
+  [(0, -1), (0, 1), (-1, 0), (1, 0)].any(((down, across)) => {
+    level.cell(row + down, column + across) is :fixed(color)
+      and is_ruled_out(level, row, column, color)
+  })
 }
 
 fn shortlist(level: Level, row: Size, column: Size) -> List<Tile> {

@@ -1,7 +1,14 @@
 import ./boards { level_of }
+import ./model { Sketch }
 
 fn letters_at(rows: Str, row: Int, column: Int) -> Text {
-  tiles = of(level_of(rows)).rows[row][column]
+  level = level_of(rows)
+  tiles = if of(level) is some(lists) {
+    lists.rows[row][column]
+  } else {
+    level.choices(row, column)
+  }
+
   tiles.filter_map(tile => tile.map(color => "{Char("RGB"[color])}")).join("")
 }
 
@@ -18,4 +25,22 @@ test "keeps a color that only might make a line" {
 test "a cell whose colors are all ruled out still has some to try" {
   expect letters_at("RR.GG", 0, 2) == "B"
   expect letters_at("RR.GG/##B##/##B##", 0, 2) == "RGB"
+}
+
+test "has lists just if some color in an open cell would make a line" (sketch: Sketch) {
+  sample = sketch.sample()
+  if sample.has_fixed_line() { return }
+
+  var is_any_ruled_out = false
+  for y, row in sample.rows {
+    for x, cell in row {
+      for letter in sample.colors.bytes {
+        if cell == '.' and sample.has_fixed_line([model.Put { y, x, letter }]) {
+          is_any_ruled_out = true
+        }
+      }
+    }
+  }
+
+  expect (of(levels.parse(sample.text())) is not none) == is_any_ruled_out
 }

@@ -7,11 +7,16 @@ if ! /usr/bin/time -f %M -o used true 2> /dev/null; then
   exit 0
 fi
 
-# Runs a command on an open square, given its colors and its side, and saves its output in out. The
-# time is the processor's, since other scripts run beside this one.
+# Runs a command on an open square, given its colors and its side, and saves its output in out.
 expect_quick() {
   echo "colors $2" > level
   for _ in $(seq "$3"); do printf "%$3s\n" | tr ' ' .; done >> level
+  expect_level_quick "$@"
+}
+
+# The same, for the square in the file level. The time is the processor's, since other scripts run
+# beside this one.
+expect_level_quick() {
   /usr/bin/time -f '%U %S %M' -o used "$PROGRAM" $1 level --wide --seed 1 > out
   awk '{ exit !($1 + $2 < 5 && $3 * 1024 < 100e6) }' used \
     || { echo "$1, $3 by $3 in $2: used $(cat used) (user s, system s, KB)"; exit 1; }
@@ -35,3 +40,11 @@ expect_boards RGBY 10
 expect_quick odds RGBYP 9
 test "$(head -n 1 out)" = 'Estimated from a sample of 10000'
 test "$(tr ' ' '\n' < out | grep -cxE '~(18|19|20|21)\.[0-9]')" = 405
+
+# With any color in each open cell, hardly one try in a million would have no line.
+echo 'colors RGBYPO' > level
+for pairs in RR.GG.BB. GG.BB.RR. BB.RR.GG.; do printf '%s\n' $pairs $pairs .........; done >> level
+expect_level_quick 'deal -n 100' RGBYPO 9
+test "$(grep -c . out)" = 900
+expect_level_quick odds RGBYPO 9
+test "$(head -n 1 out)" = 'Estimated from a sample of 10000'
