@@ -69,6 +69,7 @@ pub inline fn try_filling(level: Level, lists: Shortlists?, edit rng: Rng) -> Bo
     }
 
     var tiles = List<Tile>()
+    tiles.reserve(level.width)
     for column in 0..level.width {
       tile = draw_tile(level, lists, row, column, edit rng)
       if column >= 2 and is_line(tiles[column - 2], tiles[column - 1], tile) { return none }
