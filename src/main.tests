@@ -225,6 +225,38 @@ test "puts that make a line deal nothing, and the level isn't blamed" with scena
   })
 }
 
+const red_row = "colors RGBYPO\nRRR......\n" + ".........\n".repeat(8)
+
+test "puts that make a line are reported as that, on a level too large to sweep" with scenarios {
+  rows = "##.....##/#.......#/........./...R.R.../....#..../...B.B.../........./#.......#/##.....##"
+  meadow = Sample { colors: "RGBYPO", rows: model.drawing(rows) }.text()
+  with_tool(() => {
+    expect run_command("deal - --seed 1{put_options("3,3,R 3,4,R 3,5,R")}", input: meadow)
+      == refusal(
+        3,
+        "with the --put tiles in place, every way to fill this level has a ready-made line",
+      )
+  })
+}
+
+test "fixed tiles that make a line get the blame, and not the size or a put" with scenarios {
+  level = each(red_row, "colors RGB\nRRR..\n.....\n")
+  command = each("odds -", "deal - --seed 1", "deal - --seed 1 --put 2,1,G") + each("", " --wide")
+  with_tool(() => {
+    expect run_command(command, input: level)
+      == refusal(3, "this level's fixed tiles already make a line")
+  })
+}
+
+test "a mistaken put is reported before a line is, and count reports no line" with scenarios {
+  with_tool(() => {
+    expect run_command("deal - --seed 1 --put 10,1,G{each("", " --wide")}", input: red_row)
+      == refusal(2, "--put 10,1,G: that cell is outside the level")
+    expect run_command("count -", input: red_row).exit_code == 2
+    expect run_command("count -", input: "colors RGB\nRRR..\n") == CommandResult { stdout: "0\n" }
+  })
+}
+
 test "--wide deals a closely scripted 9 by 9 within the default attempts" with scenarios {
   // With any color in each other cell, hardly one try in a million would have no line.
   script = model.drawing("RR.GG.RR./RR.GG.RR./........./GG.RR.GG./GG.RR.GG./........./".repeat(2))
@@ -587,10 +619,10 @@ test "refuses a level that's too large" with scenarios {
   })
 }
 
-test "odds and deal suggest --wide for a level that's too large" with scenarios {
+test "odds and deal suggest trying --wide on a level that's too large" with scenarios {
   (command, advice) = each(
-    ("odds -", "With --wide, its odds can be estimated instead"),
-    ("deal - --seed 1", "With --wide, it can be dealt without a count"),
+    ("odds -", "Try --wide, which may be able to estimate its odds"),
+    ("deal - --seed 1", "Try --wide, which may be able to deal it without a count"),
   )
 
   with_tool(() => {
