@@ -188,6 +188,11 @@ fn print_odds(level: Level, options: OddsOptions, max_megabytes: Int) {
   claim if succeeds { print.calls.size == 1 and print never failed }
   claim if fails Failure { exit: :no_filling, .. } { has_no_filling(level) }
 
+  // A line of fixed tiles is reported as that, whatever the level's size.
+  claim if fixed_tiles_line_up(level) {
+    fails Failure { exit: :no_filling, .. } and print never called
+  }
+
   advice = ". With --wide, its odds can be estimated instead"
   found = odds.of(plan_sweep(level, :every_row_and_tally, max_megabytes, advice))
   if found.fillings.is_zero() { fail no_filling() }
@@ -275,6 +280,11 @@ fn print_deals(level: Level, options: DealOptions, max_megabytes: Int) {
   }
 
   claim (fails Failure { exit: :gave_up, .. }) == dealer.deal returned none
+
+  // A line of fixed and put tiles is reported as that, whatever the level's size and the options.
+  claim if last pin_puts returned pinned and fixed_tiles_line_up(pinned) {
+    fails Failure { exit: :no_filling, .. } and print never called
+  }
 
   // With --wide it refuses no level for its size, and just those whose fixed and put tiles make a
   // line.

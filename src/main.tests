@@ -139,6 +139,34 @@ test "prints the model's boards for generated puts" (sketch: Sketch, picks: [(u8
   )
 }
 
+test "blames a generated line on the tiles that make it, at any size" (
+  sketch: Sketch,
+  picks: [(u8, u8); 4],
+) with scenarios {
+  small = sketch.sample()
+  drawn = small.puts_from(picks)
+
+  // Few generated puts make a line, so the last choice has three in a row.
+  in_a_row = List.filled_by(min(3, small.rows[0].size), x => model.Put { y: 0, x, letter: 'R' })
+  wanted = each(drawn[..0], drawn[..1], drawn[..], in_a_row[..])
+  if not (small.allows(wanted) and small.has_fixed_line(wanted)) { return }
+
+  // With this many open cells beside and below it, no level can be swept.
+  rows = small.rows.map(row => concat([row, ".".repeat(20)]))
+  large = Sample { ..small, rows: rows + List.filled(20, List.filled(rows[0].size, u8('.'))) }
+  level = if each(false, true) { large.text() } else { small.text() }
+  command = if wanted.is_empty() { each("odds -", "deal -") } else { "deal -{options_for(wanted)}" }
+  with_tool(
+    () => for option in ["", " --wide"] {
+      refused = run_command(command + option, input: level)
+      expect (refused.exit_code, refused.stdout) == (3, "")
+      expect refused.stderr.contains("fixed") == small.has_fixed_line()
+      expect refused.stderr.contains("--put") == not small.has_fixed_line()
+      expect not refused.stderr.contains("--wide")
+    }
+  )
+}
+
 test "prints playable boards for the chosen levels that have any" with scenarios {
   is_wide = each(false, true)
   with_tool(() => for sample in model.chosen_samples() { expect_model_deals(sample, is_wide) })
