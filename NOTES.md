@@ -37,19 +37,21 @@ until the owner says otherwise:
   lower case are different colors.
 - Of several faults in a level, the one on the earliest line is reported. A gap between rows is at
   its first blank line, and a row's indentation is reported before its other faults.
-- Fixed tiles that already make a line aren't a format error. That level has a count of 0.
+- Fixed tiles that already make a line aren't a format error. That level has a count of 0, though
+  `count` may refuse it for its size.
 - Percentages are rounded to a tenth, with ties to even. `0` and `100` mean impossible and certain,
   and an exact figure that would only round to those is shown as `<0.1` or `>99.9`.
 - In an estimate every open cell has a `~`, from `~0.0` to `~100.0`, even if its color is forced.
   The sample is drawn evenly and independently from all fillings, with a move or without.
-- With `--wide`, exit code 3 means just that the fixed tiles and any put tiles alone make a line.
-  Any other level with no filling runs out of attempts.
+- `odds` and `deal` report a line of fixed and put tiles before a level's size. If the fixed tiles
+  make one by themselves, the message has `fixed` and not `--put`. Otherwise it has `--put`.
 - With `--wide`, a try never takes a color that two fixed or put tiles rule out, unless they rule
   out every color. A put that repeats a fixed tile doesn't change the boards that a seed deals.
 - With `--wide`, tries that have a line and tries that have no move count against the same limit,
   which starts again for each board, or each filling of a sample.
 - If the attempts run out partway through a sample, no estimate is printed.
-- `odds` and `deal` suggest `--wide` when they refuse a level as too large, and `count` doesn't.
+- `odds` and `deal` suggest `--wide` when they refuse a level as too large, and `count` doesn't. It's
+  only ever offered as something to try.
 - These are refused: `--wide` with `--exact` or on `count`, and `--samples`, `--seed` or `--attempts`
   on `odds` without `--wide`, even with their default values.
 - Boards are dealt independently, so one run can deal the same board twice.

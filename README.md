@@ -62,8 +62,8 @@ its second cell in 27.3% of its fillings, and in every dealt board.
 It exits with 1 if the attempts ran out, though a playable board may exist. It exits with 2 for a
 bad option, or a level that's unreadable or too large, with 3 if every filling has a line (`count`
 just prints 0), and with 4 if output was lost. A closed pipe, as after `| head`, ends it with 141.
-With `--wide`, 3 means just that the fixed and put tiles alone make a line, and any other level with
-no filling runs out of attempts.
+If the fixed and put tiles alone make a line, `odds` and `deal` exit with 3 at any size. With
+`--wide`, 3 means just that, and any other level with no filling runs out of attempts.
 
 ## Scripting an opening
 
@@ -91,7 +91,7 @@ which leaves it fixed. Puts that make a line deal nothing, and exit with 3.
 
 ## Full-size levels
 
-Choose `--wide` when `odds` or `deal` refuses a level as too large, or is too slow. Its boards are
+Try `--wide` when `odds` or `deal` refuses a level as too large, or is too slow. Its boards are
 exactly as fair, though a seed gives different ones. You give up the count and the exact odds. Do
 without it for a long, narrow level, which the sweep handles easily and `--wide` may not.
 levels/meadow.txt is 9 by 9, in six colors:
@@ -197,8 +197,9 @@ counts as a filling. The proofs cover levels of any size, swept either way.
   asked for.
 - `deal` stays within the attempt limit, and gives up only after that many tries in a row gave no
   playable board. A sample gives up only after that many in a row gave no filling.
-- A run stops for lack of any filling only if there's none. With `--wide`, it does so just when the
-  fixed and put tiles make a line.
+- A run stops for lack of any filling only if there's none. `odds` and `deal` always do so, and print
+  nothing on standard output, if the fixed and allowed put tiles make a line. With `--wide`, that's
+  the only time. Which tiles the message blames is only tested.
 
 **Checked at run time:** the sweep's arithmetic and indexes. The proofs say that its answers are
 right, and not that it always gets to one. If a sum overflowed, the program would stop with a panic
@@ -219,7 +220,7 @@ and not print a wrong number.
 - That `--wide` deals a 9 by 9 in six colors within the default attempts, with 12 to 54 put tiles,
   and deals and samples one with 36 fixed tiles in pairs.
 - That the sweep finishes without a panic, on levels up to an open 8 by 8 in four colors.
-- That the memory estimate covers the sweep's real peak. test/memory.sh measures that on 41 levels,
+- That the memory estimate covers the sweep's real peak. test/memory.sh measures that on 42 levels,
   and is skipped on a machine without GNU time.
 - Reading the file and the options, including each `--put`. Also that a seed repeats a run, which
   fault is reported for a badly drawn level, the wording of messages and the exit codes.

@@ -142,17 +142,17 @@ fn no_filling(has_puts: Bool = false) -> Failure {
   Failure { exit: :no_filling, message }
 }
 
-// Without a count, that's the only way to be sure that a level has no filling.
-fn refuse_fixed_line(level: Level, has_puts: Bool = false) {
-  claim fails == fixed_tiles_line_up(level)
+// This needs no sweep, so it comes before any refusal for size. `pinned` is the level with any put
+// tiles fixed, and they're blamed only if the level has no line without them.
+fn refuse_fixed_line(level: Level, pinned: Level) {
+  claim fails == fixed_tiles_line_up(pinned)
   claim if fails {
-    fails Failure { exit: :no_filling, .. } and has_no_filling(level)
+    fails Failure { exit: :no_filling, .. } and has_no_filling(pinned)
   }
 
-  if wide.has_fixed_line(level) {
-    if has_puts { fail no_filling(has_puts) }
-    fail Failure { exit: :no_filling, message: "this level's fixed tiles already make a line" }
-  }
+  if not wide.has_fixed_line(pinned) { return }
+  if not wide.has_fixed_line(level) { fail no_filling(has_puts: true) }
+  fail Failure { exit: :no_filling, message: "this level's fixed tiles already make a line" }
 }
 
 fn gave_up(dealt: Int, options: DealOptions) -> Failure {
@@ -193,7 +193,8 @@ fn print_odds(level: Level, options: OddsOptions, max_megabytes: Int) {
     fails Failure { exit: :no_filling, .. } and print never called
   }
 
-  advice = ". With --wide, its odds can be estimated instead"
+  refuse_fixed_line(level, pinned: level)
+  advice = ". Try --wide, which may be able to estimate its odds"
   found = odds.of(plan_sweep(level, :every_row_and_tally, max_megabytes, advice))
   if found.fillings.is_zero() { fail no_filling() }
   print(report.odds_text(level, found, options.exact))
@@ -218,7 +219,7 @@ fn print_estimate(level: Level, options: OddsOptions) {
   claim (fails Failure { exit: :no_filling, .. }) == fixed_tiles_line_up(level)
   claim (fails Failure { exit: :gave_up, .. }) == estimates.of failed _
 
-  refuse_fixed_line(level)
+  refuse_fixed_line(level, pinned: level)
   samples = options.samples else default_samples
   attempts = options.attempts else wide_attempts
   var rng = random.new(options.seed else fresh_seed())
@@ -295,14 +296,13 @@ fn print_deals(level: Level, options: DealOptions, max_megabytes: Int) {
   }
 
   pinned = pin_puts(level, options.puts)
-  has_puts = not options.puts.is_empty()
+  refuse_fixed_line(level, pinned)
   source: dealer.Source = if options.wide {
-    refuse_fixed_line(pinned, has_puts)
     :wide(shortlists.of(pinned))
   } else {
-    advice = ". With --wide, it can be dealt without a count"
+    advice = ". Try --wide, which may be able to deal it without a count"
     fillings = Fillings(plan_sweep(pinned, :every_row, max_megabytes, advice))
-    if fillings.count().is_zero() { fail no_filling(has_puts) }
+    if fillings.count().is_zero() { fail no_filling(has_puts: not options.puts.is_empty()) }
     :numbered(fillings)
   }
 

@@ -63,7 +63,12 @@ expect_all_covered
 draw 'a level that is nearly all fixed' RGB 4 .RRRRRRRRRRRRRRRRRR
 for _ in $(seq 20); do echo RRRRRRRRRRRRRRRRRRR; done >> level
 expect_covered count 0
-expect_covered odds 3
+
+# The same with no line of fixed tiles, which odds would refuse without a sweep.
+draw 'a cross in a checkerboard' RGB 1 R.RGRGRGRG .......... R.RGRGRGRG
+for _ in 1 2 3; do printf '%s\n' G.GRGRGRGR R.RGRGRGRG; done >> level
+echo G.GRGRGRGR >> level
+expect_covered odds 0
 
 # Few states, so the tallies of the odds weigh about as much as the tables.
 draw 'a long, thin level' RGB 1000 .#.# '#.#.'
