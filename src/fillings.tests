@@ -22,6 +22,20 @@ test "numbers each filling of the chosen levels once" {
   for sample in model.chosen_samples() { expect_each_filling_once(sample, is_transposed) }
 }
 
+test "an attempt lists no more starts of rows than its plan's work" (sketch: Sketch) {
+  level = levels.parse(sketch.sample().text())
+  var listed = 0
+  for cells in level.rows {
+    // With no row above it, a row has the most ways to start.
+    for width in 1..=level.width {
+      start = Level { palette: level.palette, width, rows: [cells[..width]] }
+      listed += candidates(start, 0, window.marks_in(start, -1, 0), proof_only(0)).size
+    }
+  }
+
+  expect listed <= Plan { level, is_transposed: false }.attempt_work()
+}
+
 test "with a count of many digits, the first and last numbers give the extreme fillings" {
   level = boards.level_of("./".repeat(300))
   fillings = Fillings(Plan { level, is_transposed: false })

@@ -287,6 +287,12 @@ fn print_deals(level: Level, options: DealOptions, max_megabytes: Int) {
     fails Failure { exit: :no_filling, .. } and print never called
   }
 
+  // Before any attempt, it has said so once if they'll be slow, and otherwise not at all.
+  claim before dealer.deal(_, _, _, _, _) {
+    warn_of_slow_attempts.calls.size
+      == Int(last plan_sweep returned plan and plan.is_slow_to_deal())
+  }
+
   // With --wide it refuses no level for its size, and just those whose fixed and put tiles make a
   // line.
   claim if options.wide {
@@ -315,6 +321,12 @@ fn print_deals(level: Level, options: DealOptions, max_megabytes: Int) {
     separator = if dealt == 0 { "" } else { "\n" }
     print("{separator}{report.deal_text(level, deal, options.show_move)}")
   }
+}
+
+fn warn_of_slow_attempts() {
+  io.print_error(
+    "quiet-boards: each attempt at this level may be slow. Try --wide, which may be much quicker"
+  )
 }
 
 // Tells the user the seed, so that they can repeat the run.

@@ -73,6 +73,17 @@ pub fn choose(level: Level, keeping: Keeping, max_megabytes: Int) -> Plan {
   plan
 }
 
+// Each attempt at a deal lists the ways to fill each row, and goes through that list for each of
+// the row's cells. This counts those steps on the high side, by ignoring lines.
+pub fn Plan.attempt_work(self) -> i128 {
+  colors = @level.palette.size
+  ways = @level.rows.sum(row => i128(colors.pow(row.count(cell => cell is :open))))
+  ways * @level.width
+}
+
+// That much work takes a few hundredths of a second.
+pub fn Plan.is_slow_to_deal(self) -> Bool { @attempt_work() >= 10_000_000 }
+
 // Estimates the peak, on the high side. Returns none if the window ever has too many states.
 fn bytes_needed(level: Level, keeping: Keeping) -> i128? {
   claim (result is none) or is_narrow(level)

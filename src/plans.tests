@@ -47,3 +47,23 @@ test "holes and fixed tiles let a wider level fit" {
   level = levels.parse("colors RGBY\n" + "#R.G#R.G#R.G\n#G.R#G.R#G.R\n".repeat(6))
   expect choose(level, :every_row, 1) succeeds
 }
+
+fn is_slow(level: Level) -> Bool {
+  plan = choose(level, :every_row, 4000) catch _ { panic("a test's level fits") }
+  plan.is_slow_to_deal()
+}
+
+test "no level in the README's table is slow to deal, nor a long one drawn either way" {
+  (colors, width, height) =
+    each(("RGBY", 6, 8), ("RGBY", 7, 7), ("RGB", 9, 9), ("RGBY", 8, 8), ("RGBY", 5, 100))
+  expect not is_slow(open_level(colors, width, height))
+  expect not is_slow(open_level(colors, height, width))
+}
+
+test "a level is slow to deal once its rows' ways times their length reach ten million" {
+  // Each row has 5 * 5 * 5 * 5 ways and a hundred cells, though most are holes.
+  (rows, expected) = each((159, false), (160, true))
+  level = levels.parse("colors RGBYP\n" + "....{"#".repeat(96)}\n".repeat(rows))
+  expect is_slow(level) == expected
+  expect is_slow(level.transposed()) == expected
+}
