@@ -52,6 +52,8 @@ until the owner says otherwise:
 - If the attempts run out partway through a sample, no estimate is printed.
 - `odds` and `deal` suggest `--wide` when they refuse a level as too large, and `count` doesn't. It's
   only ever offered as something to try.
+- `deal` warns of slow attempts before it counts the fillings, so a level that turns out to have none
+  can get the warning too.
 - These are refused: `--wide` with `--exact` or on `count`, and `--samples`, `--seed` or `--attempts`
   on `odds` without `--wide`, even with their default values.
 - Boards are dealt independently, so one run can deal the same board twice.

@@ -162,6 +162,13 @@ Each attempt at a deal also lists the ways to fill each row, which is slow if ho
 level fit. In four colors, a ring of 12 by 12 is counted in a second, but takes 0.2 s for each
 board. A 14 by 14 of small islands with no move takes a minute and a half to give up.
 
+**`deal` warns you of that** before it starts, in one line on standard error that suggests `--wide`,
+and then goes on. The rule is: add up each row's colorings, which are the number of colors to the
+power of its open cells, and multiply by the length of a row. It warns at ten million or more. Put
+tiles don't count as open, and if the sweep goes across, read columns for rows. So a 9 by 9 ring in
+six colors comes to 181 million, those islands to 147 million, and an open 8 by 8 in four colors to
+4 million.
+
 ## How sure it is
 
 A *filling* is a board that has the level's holes and fixed tiles, one of its colors in every other
@@ -200,6 +207,8 @@ counts as a filling. The proofs cover levels of any size, swept either way.
 - A run stops for lack of any filling only if there's none. `odds` and `deal` always do so, and print
   nothing on standard output, if the fixed and allowed put tiles make a line. With `--wide`, that's
   the only time. Which tiles the message blames is only tested.
+- Without `--wide`, `deal` has warned once before its first attempt if it finds the level slow to
+  deal, and otherwise hasn't. That it works that out by the rule above is only tested.
 
 **Checked at run time:** the sweep's arithmetic and indexes. The proofs say that its answers are
 right, and not that it always gets to one. If a sum overflowed, the program would stop with a panic

@@ -307,7 +307,9 @@ fn print_deals(level: Level, options: DealOptions, max_megabytes: Int) {
     :wide(shortlists.of(pinned))
   } else {
     advice = ". Try --wide, which may be able to deal it without a count"
-    fillings = Fillings(plan_sweep(pinned, :every_row, max_megabytes, advice))
+    plan = plan_sweep(pinned, :every_row, max_megabytes, advice)
+    if plan.is_slow_to_deal() { warn_of_slow_attempts() }
+    fillings = Fillings(plan)
     if fillings.count().is_zero() { fail no_filling(has_puts: not options.puts.is_empty()) }
     :numbered(fillings)
   }
