@@ -32,6 +32,9 @@ expect_text err 'no playable board turned up in 1,000,000 attempts'
 if [ -w /dev/full ]; then
   expect_exit 4 sh -c '"$PROGRAM" count in > /dev/full'
   expect_text err 'the output is incomplete'
+
+  expect_exit 4 sh -c '"$PROGRAM" --help > /dev/full'
+  expect_exit 4 sh -c '"$PROGRAM" deal --help > /dev/full'
 fi
 
 expect_exit 2 "$PROGRAM" count missing
