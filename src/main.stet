@@ -29,6 +29,10 @@ claim never uses Stdout except [
   cli.report,
 ]
 
+// The library is never asked to print the help, since it wouldn't report its loss as `print` does.
+claim before cli.read<Options>(_, _, _, _, prints_help) { not prints_help }
+claim before cli.report(e) { e.reason is not :help }
+
 // Counts and deals the ways to fill a tile-matching level with no three of one color in a line.
 // LEVEL is a file, or - for standard input. It has a line such as "colors RGB", and then the rows,
 // with . for an open cell, # for a hole and a color's letter for a fixed tile.

@@ -30,11 +30,12 @@ expect_exit 1 "$PROGRAM" deal in --wide
 expect_text err 'no playable board turned up in 1,000,000 attempts'
 
 if [ -w /dev/full ]; then
-  expect_exit 4 sh -c '"$PROGRAM" count in > /dev/full'
-  expect_text err 'the output is incomplete'
-
-  expect_exit 4 sh -c '"$PROGRAM" --help > /dev/full'
-  expect_exit 4 sh -c '"$PROGRAM" deal --help > /dev/full'
+  printf 'colors RGB\n.....\n' > playable
+  for command in 'count in' 'odds in' 'odds in --wide' 'deal playable' 'deal playable --wide' \
+    --help -h help 'help deal' 'count --help' 'odds --help' 'deal --help'; do
+    expect_exit 4 sh -c "\"\$PROGRAM\" $command > /dev/full"
+    expect_text err 'the output is incomplete'
+  done
 fi
 
 expect_exit 2 "$PROGRAM" count missing
