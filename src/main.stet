@@ -17,7 +17,7 @@ import ./shortlists { rules_out_a_color }
 import ./sweep
 import ./wide { fixed_tiles_line_up }
 
-// Apart from the help, all output goes through `print`, and only the commands call that.
+// All output goes through `print`, and only the commands and the help call that.
 claim never uses Stdout except [print, cli.read, cli.report]
 
 claim never uses Stdout except [
@@ -25,6 +25,7 @@ claim never uses Stdout except [
   print_odds,
   print_estimate,
   print_deals,
+  print_help,
   cli.read,
   cli.report,
 ]
@@ -391,11 +392,19 @@ fn run(options: Options) {
   }
 }
 
+fn print_help(lines: [LogLine]) { print(lines.map(line => "{line.unquoted()}\n").join("")) }
+
+fn report_failure(failure: Failure) -> u8 {
+  io.report(failure.exit.code, "quiet-boards: {system.unquoted_line(failure.message)}")
+}
+
 fn main() -> u8 {
-  options = cli.read<Options>("quiet-boards") catch e { return cli.report(e) }
-  run(options) catch failure {
-    return io.report(failure.exit.code, "quiet-boards: {system.unquoted_line(failure.message)}")
+  options = cli.read<Options>("quiet-boards", prints_help: false) catch e {
+    if e.reason is not :help { return cli.report(e) }
+    print_help(e.help) catch failure { return report_failure(failure) }
+    return 0
   }
 
+  run(options) catch failure { return report_failure(failure) }
   0
 }

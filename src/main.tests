@@ -663,9 +663,29 @@ test "odds and deal suggest trying --wide on a level that's too large" with scen
   })
 }
 
+test "prints the help, for the tool or for one command" with scenarios {
+  help = """
+    usage: quiet-boards [options] COMMAND
+    Counts and deals the ways to fill a tile-matching level with no three of one color in a line.
+    LEVEL is a file, or - for standard input. It has a line such as "colors RGB", and then the rows,
+    with . for an open cell, # for a hole and a color's letter for a fixed tile.
+      --memory MB  refuse a level that needs more megabytes than this (at least 1) (4000 by default)
+      count LEVEL  print how many fillings have no line
+      odds LEVEL   print each cell's color odds among those fillings
+      deal LEVEL   print random fillings that have a legal move
+      -h, --help
+
+    """
+  with_tool(() => {
+    expect run_command("--help") == CommandResult { stdout: help }
+    expect run_command("deal --help").stdout
+      .starts_with("usage: quiet-boards deal [options] LEVEL\n")
+  })
+}
+
 test "a reader that goes away ends the tool with 141" with scenarios {
   with_tool(() => {
-    process = start_command("count strip")
+    process = start_command(each("count strip", "--help"))
     process.close_output()
     expect process.wait_for_exit(1m) == 141
   })
