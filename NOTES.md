@@ -1,12 +1,7 @@
 # Notes
 
 ## Open questions about the spec
-The ticket for `--put` leaves these cases out. Rules 1 and 3 outrank it, so they're settled this way
-until the owner says otherwise:
-- Should a put on a hole, or on a fixed tile of another color, be a mistake? It's refused with exit
-  code 2, like the ticket's own mistakes.
-- Should a put on a fixed tile of the same color be one? It's accepted, and that tile stays fixed.
-- Which exit code suits puts that force a line? It's 3, as for fixed tiles that do.
+None.
 
 ## Rules that must always hold
 1. No dealt board opens with three of one color in a row or a column. A hole interrupts a line.
@@ -50,10 +45,10 @@ until the owner says otherwise:
 - With `--wide`, tries that have a line and tries that have no move count against the same limit,
   which starts again for each board, or each filling of a sample.
 - If the attempts run out partway through a sample, no estimate is printed.
-- `odds` and `deal` suggest `--wide` when they refuse a level as too large, and `count` doesn't. It's
-  only ever offered as something to try.
-- `deal` warns of slow attempts before it counts the fillings, so a level that turns out to have none
-  can get the warning too.
+- `odds` and `deal` suggest `--wide` when they refuse a level as too large, and `count` doesn't.
+  It's only ever offered as something to try.
+- `deal` warns of slow attempts before it counts the fillings, so a level that turns out to have
+  none can get the warning too.
 - These are refused: `--wide` with `--exact` or on `count`, and `--samples`, `--seed` or `--attempts`
   on `odds` without `--wide`, even with their default values.
 - Boards are dealt independently, so one run can deal the same board twice.

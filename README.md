@@ -55,15 +55,15 @@ its second cell in 27.3% of its fillings, and in every dealt board.
 | `--samples N` | odds `--wide` | Estimates from N fillings (10,000 by default) |
 | `--attempts N` | deal, odds `--wide` | Allows N tries for each board or filling (1,000 by default, or 1,000,000 with `--wide`) |
 | `--seed N` | deal, odds `--wide` | Repeats a run. Without it, the seed is printed on standard error |
-| `--show-move` | deal | Prints a legal move below each board |
+| `--show-move` | deal | Prints the first legal move below each board |
 | `--put ROW,COLUMN,COLOR` | deal | Starts every board with that color in that cell. Give it once for each cell |
 | `--memory MB` | all | Refuses a level whose sweep would need more (4,000 by default). Printed text is extra. It has no effect with `--wide` |
 
 It exits with 1 if the attempts ran out, though a playable board may exist. It exits with 2 for a
 bad option, or a level that's unreadable or too large, with 3 if every filling has a line (`count`
-just prints 0), and with 4 if output was lost. A closed pipe, as after `| head`, ends it with 141.
-If the fixed and put tiles alone make a line, `odds` and `deal` exit with 3 at any size. With
-`--wide`, 3 means just that, and any other level with no filling runs out of attempts.
+just prints 0), and with 4 if output was lost, even the help. A closed pipe, as after `| head`, ends
+it with 141. If the fixed and put tiles alone make a line, `odds` and `deal` exit with 3 at any
+size. With `--wide`, 3 means just that, and any other level with no filling runs out of attempts.
 
 ## Scripting an opening
 
@@ -84,10 +84,14 @@ playable boards that have the put tiles. This leaves three greens one swap from 
     ##PYGGP##
     swap row 1, column 5 right
 
+**The move that's shown may not be the one you scripted.** `--show-move` gives the first legal move
+in reading order, and the other tiles can offer an earlier one.
+
 A put is refused with exit code 2 if it's malformed, outside the level, or of a color that the level
 doesn't name, if another gives its cell a different color, or if it's on a hole or on a fixed tile
 of another color. Repeating a put is harmless, and so is putting a fixed tile's own color on it,
-which leaves it fixed. Puts that make a line deal nothing, and exit with 3.
+which leaves it fixed. Puts that make a line deal nothing, and exit with 3. So do puts that force
+one, such as by leaving a cell no color, though with `--wide` those run out of attempts.
 
 ## Full-size levels
 
@@ -204,9 +208,9 @@ counts as a filling. The proofs cover levels of any size, swept either way.
   asked for.
 - `deal` stays within the attempt limit, and gives up only after that many tries in a row gave no
   playable board. A sample gives up only after that many in a row gave no filling.
-- A run stops for lack of any filling only if there's none. `odds` and `deal` always do so, and print
-  nothing on standard output, if the fixed and allowed put tiles make a line. With `--wide`, that's
-  the only time. Which tiles the message blames is only tested.
+- A run stops for lack of any filling only if there's none. `odds` and `deal` always do so, and
+  print nothing on standard output, if the fixed and allowed put tiles make a line. With `--wide`,
+  that's the only time. Which tiles the message blames is only tested.
 - Without `--wide`, `deal` has warned once before its first attempt if it finds the level slow to
   deal, and otherwise hasn't. That it works that out by the rule above is only tested.
 
