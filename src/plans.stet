@@ -74,7 +74,8 @@ pub fn choose(level: Level, keeping: Keeping, max_megabytes: Int) -> Plan {
 }
 
 // Each attempt at a deal lists the ways to fill each row, and goes through that list for each of
-// the row's cells. This counts those steps on the high side, by ignoring lines.
+// the row's cells. This counts those steps on the high side, by ignoring lines. A row has no more
+// ways than states, so in a chosen plan they fit in 32 bits.
 pub fn Plan.attempt_work(self) -> i128 {
   colors = @level.palette.size
   ways = @level.rows.sum(row => i128(colors.pow(row.count(cell => cell is :open))))

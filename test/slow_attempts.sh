@@ -23,7 +23,8 @@ expect_deal() {
   code=0
   "$PROGRAM" deal level --seed 1 "$@" > out 2> err || code=$?
   got="exit code $code, $(grep -cxF "$notice" err || true) notices"
-  [ "$got" = "$expected" ] || { echo "$*: expected $expected, but got $got, for"; cat level; exit 1; }
+  [ "$got" = "$expected" ] \
+    || { echo "$*: expected $expected, but got $got, for"; cat level; exit 1; }
 }
 
 draw RGBYPO 9 'y % 8 == 0 || x % 8 == 0'
