@@ -24,6 +24,15 @@ test "counts a level from a file or from standard input" with scenarios {
   })
 }
 
+const long_level = "colors RGBY\n....#....R.....#....\n..G......R......Y...\n#.......#..........#\n"
+
+test "counts a level that's much wider than it's tall" with scenarios {
+  with_tool(() => {
+    expect run_command("count -", input: long_level)
+      == CommandResult { stdout: "146096711284532519769130498167\n" }
+  })
+}
+
 test "a level may have up to eight colors" with scenarios {
   with_tool(() => {
     expect run_command("count -", input: "colors RGBYPOWK\nK..\n.#.\n..W\n...\n")
@@ -55,6 +64,53 @@ test "prints the odds of each color in each cell" with scenarios {
     expect run_command("odds -", input: level) == CommandResult { stdout: percentages }
     expect run_command("odds - --exact", input: level).stdout
       .contains("Fillings with R:\n54  54   0   #\n18   #  18  18\n")
+  })
+}
+
+test "rounds a percentage that's a tie to the even tenth" with scenarios {
+  // 31.2 stands for 110 of the 352 fillings, which is 31.25%.
+  percentages = """
+    Fillings with no line: 352
+
+    Percent with R:
+       0     0  50.0  31.2  31.2
+       0  36.4  36.4  31.8     #
+
+    Percent with G:
+       0     0  50.0  31.2  31.2
+     100  27.3  27.3  36.4     #
+
+    Percent with B:
+     100   100     0  37.5  37.5
+       0  36.4  36.4  31.8     #
+
+    """
+  with_tool(() => {
+    expect run_command("odds -", input: "colors RGB\nBB...\nG...#\n")
+      == CommandResult { stdout: percentages }
+  })
+}
+
+test "tells colors apart by case, and reads past a byte-order mark" with scenarios {
+  tallies = """
+    Fillings with no line: 72
+
+    Fillings with a:
+    72  18  18   #
+    24   #  24   0
+
+    Fillings with A:
+     0  27  27   #
+    24   #  24   0
+
+    Fillings with 1:
+     0  27  27   #
+    24   #  24  72
+
+    """
+  with_tool(() => {
+    expect run_command("odds - --exact", input: "\u{feff}colors aA1\na..#\n.#.1\n")
+      == CommandResult { stdout: tallies }
   })
 }
 
@@ -353,6 +409,67 @@ test "a seed repeats a run, and one without a seed says which it took" with scen
     seed = first.stderr.trim().trim_prefix("quiet-boards: dealing with --seed ")
     expect run_command("{command} --seed {seed}") == CommandResult { stdout: first.stdout }
     expect run_command(command).stdout != first.stdout
+  })
+}
+
+test "a seed deals known boards of a level that's swept across" with scenarios {
+  boards = """
+    YGGY#BRYGRGYGRB#GBYB
+    BBGRGGRGBRGBGBGYYGYR
+    #BRBRRBG#GRGBBGRBRG#
+    swap row 1, column 8 right
+
+    BGBY#YBBGRBRRBY#BBGG
+    GRGRRGGYGRYGRBYGYRGR
+    #YGBRGGY#YBGGYRBGRB#
+    swap row 1, column 2 right
+
+    """
+  with_tool(() => {
+    expect run_command("deal - -n 2 --seed 11 --show-move", input: long_level)
+      == CommandResult { stdout: boards }
+  })
+}
+
+test "a seed deals a known wide board where fixed tiles rule colors out" with scenarios {
+  rows = "##.....##/#.......#/........./...R.R.../....#..../...B.B.../........./#.......#/##.....##"
+  meadow = Sample { colors: "RGBYPO", rows: model.drawing(rows) }.text()
+  board = """
+    ##YBGRP##
+    #OOGRPGR#
+    YRBOPBRPP
+    PBYRYRYOY
+    BRBG#GRYP
+    BYYBYBBRR
+    YOGRYPPGG
+    #OOPOPPG#
+    ##OBYYO##
+    swap row 2, column 4 down
+
+    """
+  with_tool(() => {
+    expect run_command("deal - --wide --seed 2 --show-move", input: meadow)
+      == CommandResult { stdout: board }
+  })
+}
+
+test "the boards that were dealt before the attempts ran out stay printed" with scenarios {
+  boards = """
+    RRGR
+    swap row 1, column 3 right
+
+    BBRB
+    swap row 1, column 3 right
+
+    GRGG
+    swap row 1, column 1 right
+
+    """
+  with_tool(() => {
+    unlucky =
+      run_command("deal - -n 50 --attempts 10 --seed 2 --show-move", input: "colors RGB\n....\n")
+    expect (unlucky.exit_code, unlucky.stdout) == (1, boards)
+    expect unlucky.stderr.contains("in 10 attempts, with 3 of 50 dealt")
   })
 }
 
