@@ -24,11 +24,16 @@ claim never uses Stdout except [
   print_count,
   print_odds,
   print_estimate,
-  print_deals,
+  print_boards,
   print_help,
   cli.read,
   cli.report,
 ]
+
+// Only these steps sweep a level, warn of slow attempts or deal a board.
+claim never uses plan_sweep except [print_count, print_odds, choose_source]
+claim never uses warn_of_slow_attempts except [choose_source]
+claim never uses dealer.deal except [print_boards]
 
 // The library is never asked to print the help, since it wouldn't report its loss as `print` does.
 claim before cli.read<Options>(_, _, _, _, prints_help) { not prints_help }
@@ -103,19 +108,6 @@ fn read_level(file: cli.FileOrDash) -> Level {
   }
 }
 
-fn pin_puts(level: Level, wanted: [Put]) -> Level {
-  claim succeeds == puts.are_allowed(level, wanted)
-  claim if succeeds {
-    puts.are_pinned(result.rows, level, wanted) and puts.pins(result, level, wanted)
-  } else {
-    fails Failure { exit: :bad_input, .. }
-  }
-
-  puts.pin(level, wanted) catch e {
-    fail Failure { exit: :bad_input, message: "--put {e.put}: {e.problem.message}" }
-  }
-}
-
 // `advice` goes on the end of a refusal.
 fn plan_sweep(level: Level, keeping: Keeping, max_megabytes: Int, advice: Str = "") -> Plan {
   plans.choose(level, keeping, max_megabytes) catch e {
@@ -141,30 +133,18 @@ spec fn has_no_filling(level: Level) -> Bool {
   every board: Board { not (fills(board, level) and is_quiet(board)) }
 }
 
-fn no_filling(has_puts: Bool = false) -> Failure {
-  condition = if has_puts { "with the --put tiles in place, " } else { "" }
-  message = "{condition}every way to fill this level has a ready-made line"
-  Failure { exit: :no_filling, message }
-}
+const every_way_has_a_line = "every way to fill this level has a ready-made line"
 
-// This needs no sweep, so it comes before any refusal for size. `pinned` is the level with any put
-// tiles fixed, and they're blamed only if the level has no line without them.
-fn refuse_fixed_line(level: Level, pinned: Level) {
-  claim fails == fixed_tiles_line_up(pinned)
+// This needs no sweep, so it comes before any refusal for size.
+fn refuse_fixed_line(level: Level) {
+  claim fails == fixed_tiles_line_up(level)
   claim if fails {
-    fails Failure { exit: :no_filling, .. } and has_no_filling(pinned)
+    fails Failure { exit: :no_filling, .. } and has_no_filling(level)
   }
 
-  if not wide.has_fixed_line(pinned) { return }
-  if not wide.has_fixed_line(level) { fail no_filling(has_puts: true) }
-  fail Failure { exit: :no_filling, message: "this level's fixed tiles already make a line" }
-}
-
-fn gave_up(dealt: Int, options: DealOptions) -> Failure {
-  message =
-    "no playable board turned up in {options.max_attempts().with_noun("attempt", "attempts")}, "
-      + "with {dealt} of {options.boards} dealt. More --attempts may still find one"
-  Failure { exit: :gave_up, message }
+  if wide.has_fixed_line(level) {
+    fail Failure { exit: :no_filling, message: "this level's fixed tiles already make a line" }
+  }
 }
 
 fn print_count(level: Level, max_megabytes: Int) {
@@ -198,10 +178,13 @@ fn print_odds(level: Level, options: OddsOptions, max_megabytes: Int) {
     fails Failure { exit: :no_filling, .. } and print never called
   }
 
-  refuse_fixed_line(level, pinned: level)
+  refuse_fixed_line(level)
   advice = ". Try --wide, which may be able to estimate its odds"
   found = odds.of(plan_sweep(level, :every_row_and_tally, max_megabytes, advice))
-  if found.fillings.is_zero() { fail no_filling() }
+  if found.fillings.is_zero() {
+    fail Failure { exit: :no_filling, message: every_way_has_a_line }
+  }
+
   print(report.odds_text(level, found, options.exact))
 }
 
@@ -224,7 +207,7 @@ fn print_estimate(level: Level, options: OddsOptions) {
   claim (fails Failure { exit: :no_filling, .. }) == fixed_tiles_line_up(level)
   claim (fails Failure { exit: :gave_up, .. }) == estimates.of failed _
 
-  refuse_fixed_line(level, pinned: level)
+  refuse_fixed_line(level)
   samples = options.samples else default_samples
   attempts = options.attempts else wide_attempts
   var rng = random.new(options.seed else fresh_seed())
@@ -237,46 +220,34 @@ fn print_estimate(level: Level, options: OddsOptions) {
   print(report.estimate_text(level, estimate))
 }
 
+// Deals in three steps, each with its own claims. The claims here join the steps together.
 fn print_deals(level: Level, options: DealOptions, max_megabytes: Int) {
-  // It prints each board that it deals, once, and nothing else.
-  claim before print(text) {
-    dealer.deal.calls.size == print.calls.size + 1
-      and last dealer.deal returned some(deal)
-      and dealer.is_playable(level, deal)
-      and is_earliest(level, deal.board, deal.move)
-      and text
-        == (if print.calls.size == 0 { "" } else { "\n" })
-          + report.shown(level, deal, options.show_move)
+  // Each step runs once, on what was asked for and on what the steps before it returned.
+  claim before apply_puts(drawn, wanted) {
+    apply_puts never called and drawn == level and wanted == options.puts
   }
 
-  // Every board has the put tiles, and the draw leaves out no filling that has them. Its moves are
-  // those of the level as it was drawn, so they may swap a put tile.
-  claim before print(_) {
-    last dealer.deal returned some(deal) and puts.has_puts(deal.board, level, options.puts)
+  claim before choose_source(given, asked, _) {
+    choose_source never called
+      and asked == options
+      and last apply_puts returned pinned
+      and given == pinned
   }
 
-  claim before dealer.deal(played, pinned, _, _, _) {
-    played == level and puts.pins(pinned, level, options.puts)
+  claim before print_boards(drawn, given, chosen, asked) {
+    print_boards never called
+      and drawn == level
+      and asked == options
+      and (last apply_puts returned pinned and given == pinned)
+      and (last choose_source returned source and chosen == source)
   }
 
-  // A mistake in the puts is refused before anything is printed.
-  claim before pin_puts(drawn, wanted) { drawn == level and wanted == options.puts }
-  claim if not puts.are_allowed(level, options.puts) {
-    fails Failure { exit: :bad_input, .. } and print never called
+  // It succeeds if it gets through all three, and otherwise fails as one of them did.
+  claim succeeds == print_boards returned _
+  claim every failure: Failure {
+    (fails failure)
+      == (apply_puts failed failure or choose_source failed failure or print_boards failed failure)
   }
-
-  // Without puts, it deals from the level itself. It has shortlists only if a color is ruled out.
-  claim before dealer.deal(_, pinned, source, _, _) {
-    (if options.puts.is_empty() { pinned == level })
-      and if source is :wide(some(_)) { rules_out_a_color(pinned) }
-  }
-
-  claim before dealer.deal(_, _, source, attempts, _) {
-    (source is :wide(_)) == options.wide
-      and attempts == (options.attempts else if options.wide { 1_000_000 } else { 1000 })
-  }
-
-  claim if succeeds { print.calls.size == options.boards and print never failed }
 
   // Running out of attempts is never reported as there being no board.
   claim if fails Failure { exit: :no_filling, .. } {
@@ -285,39 +256,123 @@ fn print_deals(level: Level, options: DealOptions, max_megabytes: Int) {
     }
   }
 
-  claim (fails Failure { exit: :gave_up, .. }) == dealer.deal returned none
+  pinned = apply_puts(level, options.puts)
+  source = choose_source(pinned, options, max_megabytes)
+  print_boards(level, pinned, source, options)
+}
 
-  // A line of fixed and put tiles is reported as that, whatever the level's size and the options.
-  claim if last pin_puts returned pinned and fixed_tiles_line_up(pinned) {
-    fails Failure { exit: :no_filling, .. } and print never called
+// Returns the level with the put tiles fixed, which is the one that boards are drawn from.
+fn apply_puts(level: Level, wanted: [Put]) -> Level {
+  claim if succeeds { puts.pins(result, level, wanted) }
+  claim if succeeds and wanted.is_empty() { result == level }
+
+  // It refuses a mistake in the puts, and then a line of fixed and put tiles, and nothing else.
+  claim before pin_puts(drawn, given) { drawn == level and given == wanted }
+  claim if not puts.are_allowed(level, wanted) {
+    fails Failure { exit: :bad_input, .. }
+  } else {
+    last pin_puts returned pinned
+      and if fixed_tiles_line_up(pinned) {
+        fails Failure { exit: :no_filling, .. }
+      } else {
+        succeeds and result == pinned
+      }
   }
 
-  // Before any attempt, it has said so once if they'll be slow, and otherwise not at all.
-  claim before dealer.deal(_, _, _, _, _) {
+  pinned = pin_puts(level, wanted)
+  if wide.has_fixed_line(pinned) {
+    refuse_fixed_line(level)  // The puts are blamed only if the level has no line without them.
+    fail nothing_to_deal(wanted)
+  }
+
+  pinned
+}
+
+fn pin_puts(level: Level, wanted: [Put]) -> Level {
+  claim succeeds == puts.are_allowed(level, wanted)
+  claim if succeeds {
+    puts.are_pinned(result.rows, level, wanted) and puts.pins(result, level, wanted)
+  } else {
+    fails Failure { exit: :bad_input, .. }
+  }
+
+  puts.pin(level, wanted) catch e {
+    fail Failure { exit: :bad_input, message: "--put {e.put}: {e.problem.message}" }
+  }
+}
+
+// The message mentions any puts, since the level may have fillings without them.
+fn nothing_to_deal(wanted: [Put]) -> Failure {
+  condition = if wanted.is_empty() { "" } else { "with the --put tiles in place, " }
+  Failure { exit: :no_filling, message: "{condition}{every_way_has_a_line}" }
+}
+
+// Prepares to draw the fillings of `pinned`. Without --wide, that means counting them.
+fn choose_source(pinned: Level, options: DealOptions, max_megabytes: Int) -> dealer.Source {
+  claim if succeeds {
+    dealer.serves(result, pinned)
+      and (result is :wide(_)) == options.wide
+      and if result is :wide(some(_)) { rules_out_a_color(pinned) }
+  } else {
+    fails Failure { exit: :bad_input | :no_filling, .. }
+  }
+
+  // With --wide it refuses no level.
+  claim if options.wide { succeeds and plan_sweep never called }
+
+  // It has warned once if the attempts will be slow, and otherwise not at all.
+  claim if succeeds {
     warn_of_slow_attempts.calls.size
       == Int(last plan_sweep returned plan and plan.is_slow_to_deal())
   }
 
-  // With --wide it refuses no level for its size, and just those whose fixed and put tiles make a
-  // line.
-  claim if options.wide {
-    plan_sweep never called
-      and (fails Failure { exit: :no_filling, .. })
-        == (last pin_puts returned pinned and fixed_tiles_line_up(pinned))
+  if options.wide { return :wide(shortlists.of(pinned)) }
+
+  advice = ". Try --wide, which may be able to deal it without a count"
+  plan = plan_sweep(pinned, :every_row, max_megabytes, advice)
+  if plan.is_slow_to_deal() { warn_of_slow_attempts() }
+  fillings = Fillings(plan)
+  if fillings.count().is_zero() { fail nothing_to_deal(options.puts) }
+  :numbered(fillings)
+}
+
+fn warn_of_slow_attempts() {
+  io.print_error(
+    "quiet-boards: each attempt at this level may be slow. Try --wide, which may be much quicker"
+  )
+}
+
+// The boards are drawn from `pinned`, so they have the put tiles. Their moves are those of the
+// level as it was drawn, so they may swap a put tile.
+fn print_boards(level: Level, pinned: Level, source: dealer.Source, options: DealOptions) {
+  proved require puts.pins(pinned, level, options.puts) and dealer.serves(source, pinned)
+  claim before dealer.deal(played, drawn, chosen, attempts, _) {
+    played == level
+      and drawn == pinned
+      and chosen == source
+      and attempts == (options.attempts else if options.wide { 1_000_000 } else { 1000 })
   }
 
-  pinned = pin_puts(level, options.puts)
-  refuse_fixed_line(level, pinned)
-  source: dealer.Source = if options.wide {
-    :wide(shortlists.of(pinned))
-  } else {
-    advice = ". Try --wide, which may be able to deal it without a count"
-    plan = plan_sweep(pinned, :every_row, max_megabytes, advice)
-    if plan.is_slow_to_deal() { warn_of_slow_attempts() }
-    fillings = Fillings(plan)
-    if fillings.count().is_zero() { fail no_filling(has_puts: not options.puts.is_empty()) }
-    :numbered(fillings)
+  // It prints each board that it deals, once, and nothing else.
+  claim before print(text) {
+    dealer.deal.calls.size == print.calls.size + 1
+      and last dealer.deal returned some(deal)
+      and dealer.is_playable(level, deal)
+      and puts.has_puts(deal.board, level, options.puts)
+      and is_earliest(level, deal.board, deal.move)
+      and text
+        == (if print.calls.size == 0 { "" } else { "\n" })
+          + report.shown(level, deal, options.show_move)
   }
+
+  // It prints as many as were asked for, unless the attempts run out or the output is lost.
+  claim if succeeds {
+    print.calls.size == options.boards and print never failed
+  } else {
+    fails Failure { exit: :gave_up | :output_lost, .. }
+  }
+
+  claim (fails Failure { exit: :gave_up, .. }) == dealer.deal returned none
 
   var rng = random.new(options.seed else fresh_seed())
   for dealt in 0..options.boards {
@@ -330,10 +385,11 @@ fn print_deals(level: Level, options: DealOptions, max_megabytes: Int) {
   }
 }
 
-fn warn_of_slow_attempts() {
-  io.print_error(
-    "quiet-boards: each attempt at this level may be slow. Try --wide, which may be much quicker"
-  )
+fn gave_up(dealt: Int, options: DealOptions) -> Failure {
+  message =
+    "no playable board turned up in {options.max_attempts().with_noun("attempt", "attempts")}, "
+      + "with {dealt} of {options.boards} dealt. More --attempts may still find one"
+  Failure { exit: :gave_up, message }
 }
 
 // Tells the user the seed, so that they can repeat the run.
