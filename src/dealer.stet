@@ -5,8 +5,8 @@ import random { Rng }
 import ./fillings { Fillings }
 import ./levels { Level }
 import ./moves { Move, is_earliest, is_legal }
+import ./pickers { Picker, suits }
 import ./rules { Board, fills, is_quiet, lists_fillings }
-import ./shortlists { Shortlists, are_fair, spare_tries }
 import ./wide
 
 // A board, and one of the moves that it offers.
@@ -18,12 +18,12 @@ pub spec fn is_playable(level: Level, deal: Deal) -> Bool {
 
 // Where the attempts get their boards. Numbered fillings have to be counted first. A wide try needs
 // no count, but can fail by having a line.
-pub type Source = numbered(Fillings) | wide(Shortlists?)
+pub type Source = numbered(Fillings) | wide(Picker)
 
 pub spec fn serves(source: Source, level: Level) -> Bool {
   match source {
     :numbered(fillings) => lists_fillings(fillings.boards(), level) and fillings.boards().size > 0
-    :wide(lists) => are_fair(lists, level) and spare_tries(lists, level)
+    :wide(picker) => suits(picker, level)
   }
 }
 
@@ -46,8 +46,8 @@ pub fn deal(
   }
 
   claim if result is some(dealt) { fills(dealt.board, pinned) }
-  claim before wide.try_filling(drawn, lists, _) {
-    drawn == pinned and source is :wide(own) and lists == own
+  claim before wide.try_filling(drawn, picker, _) {
+    drawn == pinned and source is :wide(own) and picker == own
   }
 
   claim draw.calls.size <= max_attempts
@@ -91,8 +91,7 @@ fn draw(level: Level, source: Source, edit rng: Rng) -> Board? {
 
   match source {
     :numbered(fillings) => draw_numbered(level, fillings, edit rng)
-    :wide(none) => wide.try_filling(level, none, edit rng)  // This gets its own, faster code.
-    :wide(lists) => wide.try_filling(level, lists, edit rng)
+    :wide(picker) => wide.try_filling(level, picker, edit rng)
   }
 }
 

@@ -3,14 +3,13 @@ import ./model { Sample, Sketch }
 import ./odds
 import ./plans
 import ./puts { Put }
-import ./shortlists
 
 fn fillings_of(level: Level) -> Fillings {
   Fillings(plans.choose(level, :every_row, 100) catch _ { panic("a test's level is small") })
 }
 
 fn source_of(level: Level, is_wide: Bool) -> Source {
-  if is_wide { :wide(none) } else { :numbered(fillings_of(level)) }
+  if is_wide { :wide(:whole_palette) } else { :numbered(fillings_of(level)) }
 }
 
 fn playable_boards(sample: Sample) -> List<Board> {
@@ -25,7 +24,7 @@ test "deals only boards that the model finds playable" (sketch: Sketch, seed: In
 
   var rng = random.new(seed)
   playable = playable_boards(sample)
-  for source in [Source.numbered(fillings), :wide(none), :wide(shortlists.of(level))] {
+  for source in [Source.numbered(fillings), :wide(:whole_palette), :wide(Picker(level))] {
     if deal(level, level, source, 20, edit rng) is some(dealt) { expect playable.has(dealt.board) }
   }
 }
@@ -58,7 +57,7 @@ test "deals every playable board that has the put tiles about as often as any ot
     Put { row: 1, column: 2, letter: 'G' },
     Put { row: 1, column: 3, letter: 'G' },
   ])
-  source = each(Source.numbered(fillings_of(pinned)), Source.wide(shortlists.of(pinned)))
+  source = each(Source.numbered(fillings_of(pinned)), Source.wide(Picker(pinned)))
   playable = playable_boards(sample).filter(board => board.rows[0][1..3].all(tile => tile == 1))
   times_each = 100
 
@@ -129,7 +128,8 @@ test "with a count of many digits, each cell's colors are dealt as often as its 
   expected = odds.of(plan)
   expect expected.fillings.bit_length() > 64
 
-  (source, attempts) = each((Source.numbered(Fillings(plan)), 10), (Source.wide(none), 10_000))
+  (source, attempts) =
+    each((Source.numbered(Fillings(plan)), 10), (Source.wide(:whole_palette), 10_000))
   var rng = random.new(1), dealt = List<Board>()
   for _ in 0..2000 {
     dealt.push(

@@ -1,8 +1,8 @@
 // Estimates each cell's color odds from a sample of the level's fillings, with a move or without.
 import random { Rng }
 import ./levels { Level }
+import ./pickers { Picker, suits }
 import ./rules { Board, fills, is_quiet, tile_at }
-import ./shortlists { Shortlists, are_fair, rules_out_a_color, spare_tries }
 import ./wide
 
 // For each cell, how many of the sample's fillings have each color of the palette there.
@@ -37,9 +37,6 @@ spec fn count_the_draws(rows: [List<List<Int>>]) -> Bool {
 pub fn of(level: Level, samples: Int, max_attempts: Int, edit rng: Rng) -> Estimate {
   require samples >= 0, max_attempts >= 0
   claim before draw(drawn, _, attempts, _) { drawn == level and attempts == max_attempts }
-
-  // Unless two fixed tiles rule a color out, it samples with no shortlists.
-  claim before draw(_, lists, _, _) { lists is none or rules_out_a_color(level) }
   claim fails == draw returned none
   claim if succeeds {
     result.samples == samples
@@ -48,14 +45,14 @@ pub fn of(level: Level, samples: Int, max_attempts: Int, edit rng: Rng) -> Estim
       and count_the_draws(result.rows)
   }
 
-  lists = shortlists.of(level)
+  picker = Picker(level)
   var rows =
     List.filled(level.height(), List.filled(level.width, List.filled(level.palette.size, 0)))
   for sampled in 0..samples {
     // The tallies are right for the fillings that have been drawn so far.
     invariant draw.calls.size == sampled and fit(rows, level) and count_the_draws(rows)
 
-    board = draw(level, lists, max_attempts, edit rng) else fail OutOfAttempts { sampled }
+    board = draw(level, picker, max_attempts, edit rng) else fail OutOfAttempts { sampled }
     add_to_tallies(board, edit rows)
   }
 
@@ -63,9 +60,9 @@ pub fn of(level: Level, samples: Int, max_attempts: Int, edit rng: Rng) -> Estim
 }
 
 // Returns the first filling that turns up, or none if every try had a line.
-fn draw(level: Level, lists: Shortlists?, max_attempts: Int, edit rng: Rng) -> Board? {
+fn draw(level: Level, picker: Picker, max_attempts: Int, edit rng: Rng) -> Board? {
   require max_attempts >= 0
-  proved require are_fair(lists, level) and spare_tries(lists, level)
+  proved require suits(picker, level)
   claim if result is some(board) { fills(board, level) and is_quiet(board) }
   claim wide.try_filling.calls.size <= max_attempts
   claim if result is none {
@@ -77,17 +74,12 @@ fn draw(level: Level, lists: Shortlists?, max_attempts: Int, edit rng: Rng) -> B
   claim if result is some(board) { last wide.try_filling returned tried and tried == board }
   claim before wide.try_filling(drawn, given, _) {
     drawn == level
-      and given == lists
+      and given == picker
       and every wide.try_filling(_, _, _) returned tried { tried is none }
   }
 
   for _ in 0..max_attempts {
-    tried = match lists {
-      none => wide.try_filling(level, none, edit rng)  // This gets its own, faster code.
-      else => wide.try_filling(level, lists, edit rng)
-    }
-
-    if tried is some(board) { return board }
+    if wide.try_filling(level, picker, edit rng) is some(board) { return board }
   }
 
   none

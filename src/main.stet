@@ -9,11 +9,11 @@ import ./fillings { Fillings }
 import ./levels { Level }
 import ./moves { is_earliest }
 import ./odds
+import ./pickers { Picker }
 import ./plans { Keeping, Plan }
 import ./puts { Put }
 import ./report
 import ./rules { Board, fills, is_quiet, lists_fillings }
-import ./shortlists { rules_out_a_color }
 import ./sweep
 import ./wide { fixed_tiles_line_up }
 
@@ -310,9 +310,7 @@ fn nothing_to_deal(wanted: [Put]) -> Failure {
 // Prepares to draw the fillings of `pinned`. Without --wide, that means counting them.
 fn choose_source(pinned: Level, options: DealOptions, max_megabytes: Int) -> dealer.Source {
   claim if succeeds {
-    dealer.serves(result, pinned)
-      and (result is :wide(_)) == options.wide
-      and if result is :wide(some(_)) { rules_out_a_color(pinned) }
+    dealer.serves(result, pinned) and (result is :wide(_)) == options.wide
   } else {
     fails Failure { exit: :bad_input | :no_filling, .. }
   }
@@ -326,7 +324,7 @@ fn choose_source(pinned: Level, options: DealOptions, max_megabytes: Int) -> dea
       == Int(last plan_sweep returned plan and plan.is_slow_to_deal())
   }
 
-  if options.wide { return :wide(shortlists.of(pinned)) }
+  if options.wide { return :wide(Picker(pinned)) }
 
   advice = ". Try --wide, which may be able to deal it without a count"
   plan = plan_sweep(pinned, :every_row, max_megabytes, advice)

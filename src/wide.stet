@@ -1,13 +1,13 @@
 // Draws a level's fillings evenly without counting them, so that its width doesn't matter.
 //
-// A try gives each open cell any of the colors with equal chances, and is thrown away whole if that
-// makes a line. So every filling has the same chance of being a try's result. Redrawing just one
-// cell or row, or choosing among the colors that make no line, would favor some of them.
+// A try is one attempt with --wide. It picks a color for each open cell, whatever the others got,
+// and is thrown away whole if that makes a line. So every filling has the same chance of being a
+// try's result. Redrawing just one cell or row, or avoiding the colors that would make a line with
+// the tiles drawn so far, would favor some of them.
 import random { Rng }
-import ./levels { Cell, Color, Level, Tile }
+import ./levels { Cell, Level, Tile }
+import ./pickers { Picker, suits }
 import ./rules { Board, fills, is_line, is_quiet, tile_at }
-import ./shortlists { Shortlists, are_fair, spare_tries }
-import ./states { is_choice }
 
 spec fn are_fixed_alike(a: Cell, b: Cell, c: Cell) -> Bool { a is :fixed(_) and a == b and a == c }
 
@@ -28,29 +28,43 @@ pub fn has_fixed_line(level: Level) -> Bool {
   Board { rows: level.rows.map(cells => cells.map(cell => cell.fixed_tile())) }.has_line()
 }
 
+// Makes one try. Returns none if it had a line.
+pub inline fn try_filling(level: Level, picker: Picker, edit rng: Rng) -> Board? {
+  proved require suits(picker, level)
+  claim if result is some(board) { fills(board, level) and is_quiet(board) }
+  claim before draw_board(drawn, given, _) { drawn == level and given == picker }
+  claim draw_board.calls.size == 1 and last draw_board returned tried and result == tried
+
+  // Both arms give the same result, and the match is only for speed. `draw_board` and `Picker.pick`
+  // are inline, so each arm gets its own copy of them, which needn't test the picker at every cell.
+  // That saves up to 8% of the work. This function is inline too, to spare each try a call.
+  match picker {
+    :whole_palette => draw_board(level, :whole_palette, edit rng)
+    :shortlists(_) => draw_board(level, picker, edit rng)
+  }
+}
+
 spec fn has_drawn_tiles(rows: [List<Tile>]) -> Bool {
-  every draw_tile(_, _, row, column, _) returned tile {
+  every Picker.pick(_, _, row, column, _) returned tile {
     0 <= row < rows.size and 0 <= column < rows[row].size and rows[row][column] == tile
   }
 }
 
-// Returns none if the try had a line. It stops at the first, since no later tile could undo that.
-// With shortlists, each open cell's color comes from its list and not from the whole palette. This
-// and `draw_tile` are inline so that a try without them doesn't test for them at every cell.
-pub inline fn try_filling(level: Level, lists: Shortlists?, edit rng: Rng) -> Board? {
-  proved require are_fair(lists, level) and spare_tries(lists, level)
+// Stops at the first line, since no later tile could undo that.
+inline fn draw_board(level: Level, picker: Picker, edit rng: Rng) -> Board? {
+  proved require suits(picker, level)
   claim if result is some(board) { fills(board, level) and is_quiet(board) }
 
   // It draws each cell once, in reading order, and the board has just the tiles that were drawn.
-  claim before draw_tile(drawn, given, row, column, _) {
+  claim before Picker.pick(given, drawn, row, column, _) {
     drawn == level
-      and given == lists
+      and given == picker
       and 0 <= column < level.width
-      and draw_tile.calls.size == row * level.width + column
+      and Picker.pick.calls.size == row * level.width + column
   }
 
   claim if result is some(board) {
-    draw_tile.calls.size == level.rows.size * level.width and has_drawn_tiles(board.rows)
+    Picker.pick.calls.size == level.rows.size * level.width and has_drawn_tiles(board.rows)
   }
 
   // It never throws away tiles that could have become a filling, so it favors none of them.
@@ -63,15 +77,15 @@ pub inline fn try_filling(level: Level, lists: Shortlists?, edit rng: Rng) -> Bo
   var rows = List<List<Tile>>()
   for row in 0..level.height() {
     // The finished rows have all of the tiles that were drawn, and no others.
-    invariant draw_tile.calls.size == row * level.width and has_drawn_tiles(rows)
+    invariant Picker.pick.calls.size == row * level.width and has_drawn_tiles(rows)
     invariant every done, earlier in rows {
-      every at, tile in earlier { draw_tile(_, _, done, at, _) returned tile }
+      every at, tile in earlier { Picker.pick(_, _, done, at, _) returned tile }
     }
 
     var tiles = List<Tile>()
     tiles.reserve(level.width)
     for column in 0..level.width {
-      tile = draw_tile(level, lists, row, column, edit rng)
+      tile = picker.pick(level, row, column, edit rng)
       if column >= 2 and is_line(tiles[column - 2], tiles[column - 1], tile) { return none }
       if row >= 2 and is_line(rows[row - 2][column], rows[row - 1][column], tile) { return none }
       tiles.push(tile)
@@ -81,41 +95,4 @@ pub inline fn try_filling(level: Level, lists: Shortlists?, edit rng: Rng) -> Bo
   }
 
   Board { rows }
-}
-
-inline fn draw_tile(
-  level: Level,
-  lists: Shortlists?,
-  row: Int,
-  column: Int,
-  edit rng: Rng,
-) -> Tile {
-  proved require are_fair(lists, level) and 0 <= row < level.rows.size and 0 <= column < level.width
-  claim is_choice(level, row, column, result)
-
-  // An open cell's color is one random number, which is drawn from all of its list's or the
-  // palette's.
-  claim before Rng.below(_, limit) {
-    limit == if lists is some(short) { short.rows[row][column].size } else { level.palette.size }
-  }
-
-  claim if level.cell(row, column) is :open {
-    Rng.below.calls.size == 1
-      and last Rng.below returned number
-      and if lists is some(short) {
-        short.rows[row][column].get(number) == some(result)
-      } else {
-        result is some(color) and color == number
-      }
-  }
-
-  match level.cell(row, column) {
-    :hole => none
-    :open if lists is some(short) => {
-      tiles = short.rows[row][column]
-      tiles[rng.below(tiles.size)]
-    }
-    :open => Color(rng.below(level.palette.size))
-    :fixed(color) => color
-  }
 }

@@ -11,9 +11,9 @@ test "a try gives only what the model finds to be a filling" (sketch: Sketch, se
   level = levels.parse(sample.text())
   fillings = Set.of(sample.fillings().map(filling => boards.from_drawing(filling)))
   var rng = random.new(seed)
-  lists: Shortlists? = if each(false, true) { shortlists.of(level) } else { none }
+  picker = each(Picker.whole_palette, Picker(level))
   for _ in 0..50 {
-    if try_filling(level, lists, edit rng) is some(board) { expect fillings.has(board) }
+    if try_filling(level, picker, edit rng) is some(board) { expect fillings.has(board) }
   }
 }
 
@@ -34,7 +34,7 @@ test "a try is as likely to give one filling as another, and fails no more often
 
   var rng = random.new(1), seen = Map<Board, Int>()
   for _ in 0..colors.size.pow(rows.count(".")) * times_each {
-    if try_filling(level, none, edit rng) is some(board) { seen.increment(board) }
+    if try_filling(level, :whole_palette, edit rng) is some(board) { seen.increment(board) }
   }
 
   expect Set.of(seen.keys()) == Set.of(fillings)
@@ -51,13 +51,13 @@ test "shortlists favor no filling, and spare the tries that two fixed tiles woul
 
   sample = Sample { colors, rows: model.drawing(rows) }
   level = levels.parse(sample.text())
-  lists = shortlists.of(level)
+  picker = Picker(level)
   fillings = sample.fillings().map(filling => boards.from_drawing(filling))
   times_each = 100
 
   var rng = random.new(1), seen = Map<Board, Int>()
   for _ in 0..choices * times_each {
-    if try_filling(level, lists, edit rng) is some(board) { seen.increment(board) }
+    if try_filling(level, picker, edit rng) is some(board) { seen.increment(board) }
   }
 
   expect Set.of(seen.keys()) == Set.of(fillings)

@@ -3,10 +3,9 @@ import ./model { Sketch }
 
 fn letters_at(rows: Str, row: Int, column: Int) -> Text {
   level = level_of(rows)
-  tiles = if of(level) is some(lists) {
-    lists.rows[row][column]
-  } else {
-    level.choices(row, column)
+  tiles = match Picker(level) {
+    :whole_palette => level.choices(row, column)
+    :shortlists(lists) => lists[row][column]
   }
 
   tiles.filter_map(tile => tile.map(color => "{Char("RGB"[color])}")).join("")
@@ -27,7 +26,7 @@ test "a cell whose colors are all ruled out still has some to try" {
   expect letters_at("RR.GG/##B##/##B##", 0, 2) == "RGB"
 }
 
-test "has lists just if some color in an open cell would make a line" (sketch: Sketch) {
+test "has shortlists just if some color in an open cell would make a line" (sketch: Sketch) {
   sample = sketch.sample()
   if sample.has_fixed_line() { return }
 
@@ -42,5 +41,5 @@ test "has lists just if some color in an open cell would make a line" (sketch: S
     }
   }
 
-  expect (of(levels.parse(sample.text())) is not none) == is_any_ruled_out
+  expect (Picker(levels.parse(sample.text())) is :shortlists(_)) == is_any_ruled_out
 }

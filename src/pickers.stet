@@ -1,13 +1,33 @@
-// Lists the colors that are worth trying in each cell, which leaves out any that would make a line
-// with two fixed tiles. A level or a scripted opening can have so many such pairs that nearly every
-// wide try would have a line.
+// How a wide try picks each open cell's color.
 //
-// The lists are made before any tile is drawn, and leave out no filling, so they favor none.
-import ./levels { Cell, Level, Tile }
+// Usually it picks from the whole palette. But a color that would make a line with two fixed tiles
+// is sure to waste the try, and a level or a scripted opening can have so many such pairs that
+// nearly every try would be wasted. So if there's any, each cell gets a shortlist of the colors
+// that are left. The lists are made before any tile is drawn, and leave out no filling, so they
+// favor none.
+import random { Rng }
+import ./levels { Cell, Color, Level, Tile }
 import ./rules { Board, fills, is_line, is_quiet, tile_at }
 import ./states { is_choice }
 
-pub data Shortlists { rows: List<List<List<Tile>>> }
+pub type Picker = whole_palette | shortlists(List<List<List<Tile>>>)
+
+// The picker favors none of the level's fillings, and wastes no try on a color that's ruled out. It
+// has shortlists only if it needs them, since a try is quicker without.
+pub spec fn suits(picker: Picker, level: Level) -> Bool {
+  match picker {
+    :whole_palette => not rules_out_a_color(level)
+    :shortlists(rows) => rules_out_a_color(level) and are_shortlists(rows, level)
+  }
+}
+
+spec fn are_shortlists(rows: [List<List<Tile>>], level: Level) -> Bool {
+  rows.size == level.rows.size and every row, cells in rows {
+    cells.size == level.width and every column, tiles in cells {
+      is_fair(tiles, level, row, column) and is_short(tiles, level, row, column)
+    }
+  }
+}
 
 // The list has only tiles that the cell can hold, none of them twice, and every filling's is there.
 spec fn is_fair(tiles: [Tile], level: Level, row: Int, column: Int) -> Bool {
@@ -18,15 +38,6 @@ spec fn is_fair(tiles: [Tile], level: Level, row: Int, column: Int) -> Bool {
     and every board: Board {
       if fills(board, level) and is_quiet(board) { tiles.has(tile_at(board, row, column)) }
     }
-}
-
-pub spec fn are_fair(lists: Shortlists?, level: Level) -> Bool {
-  if lists is some(short) {
-    short.rows.size == level.rows.size and every row, cells in short.rows {
-      cells.size == level.width
-        and every column, tiles in cells { is_fair(tiles, level, row, column) }
-    }
-  }
 }
 
 spec fn are_both(a: Cell, b: Cell, tile: Tile) -> Bool {
@@ -44,7 +55,7 @@ spec fn joins_a_pair(level: Level, row: Int, column: Int, tile: Tile) -> Bool {
 }
 
 // Two fixed tiles rule a color out of an open cell.
-pub spec fn rules_out_a_color(level: Level) -> Bool {
+spec fn rules_out_a_color(level: Level) -> Bool {
   any row: Size, column: Size, tile: Tile {
     level.cell(row, column) is :open and joins_a_pair(level, row, column, tile)
   }
@@ -57,27 +68,44 @@ spec fn is_short(tiles: [Tile], level: Level, row: Size, column: Size) -> Bool {
   }
 }
 
-// No try is spent on a color that two fixed tiles rule out. Without lists, it may take any color.
-pub spec fn spare_tries(lists: Shortlists?, level: Level) -> Bool {
-  if lists is some(short) {
-    every row, cells in short.rows {
-      every column, tiles in cells { is_short(tiles, level, row, column) }
-    }
-  } else {
-    not rules_out_a_color(level)
-  }
+pub fn Picker.new(level: Level) -> Picker {
+  claim suits(result, level)
+
+  if not has_ruled_out_color(level) { return :whole_palette }
+  :shortlists(List.filled_by(level.height(), row => {
+    List.filled_by(level.width, column => shortlist(level, row, column))
+  }))
 }
 
-// Returns none if every open cell keeps the whole palette, since a try is quicker without lists.
-pub fn of(level: Level) -> Shortlists? {
-  claim are_fair(result, level) and spare_tries(result, level)
-  claim if result is not none { rules_out_a_color(level) }
+// `wide.try_filling` says why this is inline.
+pub inline fn Picker.pick(self, level: Level, row: Int, column: Int, edit rng: Rng) -> Tile {
+  proved require suits(self, level) and 0 <= row < level.rows.size and 0 <= column < level.width
+  claim is_choice(level, row, column, result)
 
-  if not has_ruled_out_color(level) { return none }
-  Shortlists {
-    rows: List.filled_by(level.height(), row => {
-      List.filled_by(level.width, column => shortlist(level, row, column))
-    }),
+  // An open cell's color is one random number, which is drawn from all of its list's or the
+  // palette's.
+  claim before Rng.below(_, limit) {
+    limit == match self {
+      :whole_palette => level.palette.size
+      :shortlists(rows) => rows[row][column].size
+    }
+  }
+
+  claim if level.cell(row, column) is :open {
+    Rng.below.calls.size == 1 and last Rng.below returned number and match self {
+      :whole_palette => result is some(color) and color == number
+      :shortlists(rows) => rows[row][column].get(number) == some(result)
+    }
+  }
+
+  cell = level.cell(row, column)
+  if cell is not :open { return cell.fixed_tile() }
+  match self {
+    :whole_palette => Color(rng.below(level.palette.size))
+    :shortlists(rows) => {
+      tiles = rows[row][column]
+      tiles[rng.below(tiles.size)]
+    }
   }
 }
 
