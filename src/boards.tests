@@ -4,7 +4,15 @@ import ./levels { Color, Level }
 import ./model
 import ./rules { Board }
 
-pub fn level_of(rows: Str) -> Level { levels.parse("colors RGB\n{rows.replace("/", "\n")}") }
+pub fn level_of(colors: Str, rows: Str, times: Size = 1) -> Level {
+  from_model(model.Level(colors, rows, times))
+}
+
+pub fn open_level(colors: Str, width: Size, height: Size) -> Level {
+  from_model(model.open_level(colors, width, height))
+}
+
+pub fn from_model(drawn: model.Level) -> Level { levels.parse(drawn.text()) }
 
 pub fn board_of(rows: Str) -> Board { from_drawing(model.drawing(rows)) }
 
@@ -12,6 +20,10 @@ pub fn from_drawing(rows: model.Drawing) -> Board {
   Board {
     rows: rows.map(row => row.map(letter => model.letters.bytes.find(letter).map(at => Color(at)))),
   }
+}
+
+pub fn model_fillings(drawn: model.Level) -> List<Board> {
+  drawn.fillings().map(filling => from_drawing(filling))
 }
 
 // A chi-squared test: an even deal is within four standard deviations of the mean.

@@ -1,5 +1,5 @@
 import ./boards { is_likely, level_of }
-import ./model { Sample, Sketch }
+import ./model { Sketch }
 import ./odds
 import ./plans
 import ./puts { Put }
@@ -12,18 +12,18 @@ fn source_of(level: Level, is_wide: Bool) -> Source {
   if is_wide { :wide(:whole_palette) } else { :numbered(fillings_of(level)) }
 }
 
-fn playable_boards(sample: Sample) -> List<Board> {
-  sample.fillings().filter(board => sample.has_move(board)).map(board => boards.from_drawing(board))
+fn playable_boards(drawn: model.Level) -> List<Board> {
+  drawn.fillings().filter(board => drawn.has_move(board)).map(board => boards.from_drawing(board))
 }
 
 test "deals only boards that the model finds playable" (sketch: Sketch, seed: Int) {
-  sample = sketch.sample()
-  level = levels.parse(sample.text())
+  drawn = sketch.level()
+  level = boards.from_model(drawn)
   fillings = fillings_of(level)
   if fillings.count().is_zero() { return }
 
   var rng = random.new(seed)
-  playable = playable_boards(sample)
+  playable = playable_boards(drawn)
   for source in [Source.numbered(fillings), :wide(:whole_palette), :wide(Picker(level))] {
     if deal(level, level, source, 20, edit rng) is some(dealt) { expect playable.has(dealt.board) }
   }
@@ -33,10 +33,10 @@ test "deals every playable board about as often as any other" {
   // Choosing each tile evenly in turn would favor the boards with pairs, which limit later choices.
   (colors, rows) =
     each(("RGB", "....."), ("RGB", "R../.#./..G"), ("RGBY", "....."), ("RGBY", "Y../.#Y/..G"))
-  sample = Sample { colors, rows: model.drawing(rows) }
-  level = levels.parse(sample.text())
+  drawn = model.Level(colors, rows)
+  level = boards.from_model(drawn)
   source = source_of(level, is_wide: each(false, true))
-  playable = playable_boards(sample)
+  playable = playable_boards(drawn)
   times_each = 100
 
   var rng = random.new(1), seen = Map<Board, Int>()
@@ -51,14 +51,14 @@ test "deals every playable board about as often as any other" {
 
 test "deals every playable board that has the put tiles about as often as any other" {
   // Some of these boards' only moves swap a put tile.
-  sample = Sample { colors: each("RGB", "RGBY"), rows: model.drawing("...../.#G##") }
-  level = levels.parse(sample.text())
+  drawn = model.Level(each("RGB", "RGBY"), "...../.#G##")
+  level = boards.from_model(drawn)
   pinned = puts.pin(level, [
     Put { row: 1, column: 2, letter: 'G' },
     Put { row: 1, column: 3, letter: 'G' },
   ])
   source = each(Source.numbered(fillings_of(pinned)), Source.wide(Picker(pinned)))
-  playable = playable_boards(sample).filter(board => board.rows[0][1..3].all(tile => tile == 1))
+  playable = playable_boards(drawn).filter(board => board.rows[0][1..3].all(tile => tile == 1))
   times_each = 100
 
   var rng = random.new(1), seen = Map<Board, Int>()
@@ -73,7 +73,7 @@ test "deals every playable board that has the put tiles about as often as any ot
 }
 
 test "gives up on a level that has no move" {
-  level = level_of(each("...", "../..", "..#..", "#"))
+  level = level_of("RGB", each("...", "../..", "..#..", "#"))
   var rng = random.new(1)
   expect deal(level, level, source_of(level, is_wide: each(false, true)), 50, edit rng) is none
 }
@@ -122,7 +122,7 @@ test "each bit of a large random number is a fair coin, and no two go together" 
 
 test "with a count of many digits, each cell's colors are dealt as often as its odds say" {
   // So few of this level's fillings have no move that discarding them doesn't shift the odds.
-  tall = levels.parse("colors RGBY\n" + "...\nR..\nR#.\n..Y\n.G.\n".repeat(4))
+  tall = level_of("RGBY", ".../R../R#./..Y/.G.", times: 4)
   level = if each(false, true) { tall.transposed() } else { tall }
   plan = plans.choose(level, :every_row_and_tally, 100)
   expected = odds.of(plan)

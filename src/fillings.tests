@@ -1,12 +1,12 @@
 import random
-import ./boards
-import ./model { Sample, Sketch }
+import ./boards { level_of }
+import ./model { Sketch }
 
-fn expect_each_filling_once(sample: Sample, is_transposed: Bool) {
-  level = levels.parse(sample.text())
+fn expect_each_filling_once(drawn: model.Level, is_transposed: Bool) {
+  level = boards.from_model(drawn)
   turned = if is_transposed { level.transposed() } else { level }
   fillings = Fillings(Plan { level: turned, is_transposed })
-  expected = sample.fillings().map(filling => boards.from_drawing(filling))
+  expected = boards.model_fillings(drawn)
   expect fillings.count().to_u64() == u64(expected.size)
 
   numbered = List.filled_by(expected.size, number => fillings.at(big.Nat.from_u64(u64(number))))
@@ -14,16 +14,16 @@ fn expect_each_filling_once(sample: Sample, is_transposed: Bool) {
 }
 
 test "numbers each filling of a generated level once" (sketch: Sketch, is_transposed: Bool) {
-  expect_each_filling_once(sketch.sample(), is_transposed)
+  expect_each_filling_once(sketch.level(), is_transposed)
 }
 
 test "numbers each filling of the chosen levels once" {
   is_transposed = each(false, true)
-  for sample in model.chosen_samples() { expect_each_filling_once(sample, is_transposed) }
+  for drawn in model.chosen_levels() { expect_each_filling_once(drawn, is_transposed) }
 }
 
 test "an attempt lists no more starts of rows than its plan's work" (sketch: Sketch) {
-  level = levels.parse(sketch.sample().text())
+  level = boards.from_model(sketch.level())
   var listed = 0
   for cells in level.rows {
     // With no row above it, a row has the most ways to start.
@@ -37,7 +37,7 @@ test "an attempt lists no more starts of rows than its plan's work" (sketch: Ske
 }
 
 test "with a count of many digits, the first and last numbers give the extreme fillings" {
-  level = boards.level_of("./".repeat(300))
+  level = level_of("RGB", ".", times: 300)
   fillings = Fillings(Plan { level, is_transposed: false })
   last = fillings.count().checked_sub(big.Nat.from_u64(1)) else panic("there are fillings")
   expect fillings.at(big.Nat.zero()) == boards.board_of("R/R/G/".repeat(99) + "R/R/G")
@@ -63,7 +63,7 @@ fn count_before(board: Board, level: Level) -> big.Nat {
 }
 
 test "with a count of many digits, a filling's number is how many come before it" (seed: Int) {
-  level = levels.parse("colors {each("RGB", "RGBY")}\n" + "..#\nR..\n.#.\n..G\n...\n".repeat(5))
+  level = level_of(each("RGB", "RGBY"), "..#/R../.#./..G/...", times: 5)
   fillings = Fillings(Plan { level, is_transposed: false })
   expect fillings.count().bit_length() > 65
 
@@ -73,7 +73,7 @@ test "with a count of many digits, a filling's number is how many come before it
 }
 
 test "the numbers on each side of a digit's edge give neighboring fillings" {
-  level = levels.parse("colors RGBY\n" + "..#\nR..\n.#.\n..G\n...\n".repeat(5))
+  level = level_of("RGBY", "..#/R../.#./..G/...", times: 5)
   fillings = Fillings(Plan { level, is_transposed: false })
   number = big.Integer.from_int(1).shl(each(32, 64, 96)).add_int(each(-1, 0)).magnitude
   expect count_before(fillings.at(number), level) == number

@@ -1,6 +1,6 @@
 // These tests run the real main on a simulated machine.
 import server/scenarios { CommandResult, run_command, start_command, write_file }
-import ./model { Sample, Sketch }
+import ./model { Sketch }
 
 const files = [
   ("strip", "colors RGB\n...\n"),
@@ -115,12 +115,12 @@ test "tells colors apart by case, and reads past a byte-order mark" with scenari
 }
 
 test "prints the model's tallies for a generated level" (sketch: Sketch) with scenarios {
-  sample = sketch.sample()
-  fillings = sample.fillings()
+  drawn = sketch.level()
+  fillings = drawn.fillings()
   var expected = "Fillings with no line: {fillings.size}\n"
-  for color in sample.colors.bytes {
+  for color in drawn.colors.bytes {
     expected.add("\nFillings with {Char(color)}:\n")
-    for y, row in sample.rows {
+    for y, row in drawn.rows {
       for x, cell in row {
         expected.add(
           if cell == '#' { " #" } else { " {fillings.count(board => board[y][x] == color)}" }
@@ -132,7 +132,7 @@ test "prints the model's tallies for a generated level" (sketch: Sketch) with sc
   }
 
   with_tool(() => {
-    printed = run_command("odds - --exact", input: sample.text())
+    printed = run_command("odds - --exact", input: drawn.text())
     if fillings.is_empty() {
       expect (printed.exit_code, printed.stdout) == (3, "")
     } else {
@@ -144,7 +144,7 @@ test "prints the model's tallies for a generated level" (sketch: Sketch) with sc
 fn unpadded(text: Str) -> List<Text> { text.lines().map(line => line.words().list().join(" ")) }
 
 // Checks a printed board and its move against the model.
-fn expect_playable(sample: Sample, fillings: [model.Drawing], printed: Str) {
+fn expect_playable(drawn: model.Level, fillings: [model.Drawing], printed: Str) {
   lines = printed.lines()
   board = lines[..lines.size - 1].map(line => copy line.bytes)
   expect fillings.has(board)
@@ -154,43 +154,43 @@ fn expect_playable(sample: Sample, fillings: [model.Drawing], printed: Str) {
   y = (row.trim_suffix(",").to_int() else panic("a row number")) - 1
   x = (column.to_int() else panic("a column number")) - 1
   expect direction is "right" | "down"
-  expect sample.is_move(board, y, x, y + Int(direction == "down"), x + Int(direction == "right"))
+  expect drawn.is_move(board, y, x, y + Int(direction == "down"), x + Int(direction == "right"))
 }
 
 fn options_for(wanted: [model.Put]) -> Text {
   wanted.map(put => " --put {put.y + 1},{put.x + 1},{Char(put.letter)}").join("")
 }
 
-fn expect_model_deals(sample: Sample, is_wide: Bool, wanted: [model.Put] = []) {
-  fillings = sample.fillings().filter(board => model.has_puts(board, wanted))
+fn expect_model_deals(drawn: model.Level, is_wide: Bool, wanted: [model.Put] = []) {
+  fillings = drawn.fillings().filter(board => model.has_puts(board, wanted))
   options = (if is_wide { " --wide --attempts 5000" } else { "" }) + options_for(wanted)
-  dealt = run_command("deal - -n 3 --seed 7 --show-move{options}", input: sample.text())
-  if not sample.allows(wanted) {
+  dealt = run_command("deal - -n 3 --seed 7 --show-move{options}", input: drawn.text())
+  if not drawn.allows(wanted) {
     expect (dealt.exit_code, dealt.stdout) == (2, "")
     expect dealt.stderr.contains("--put")
-  } else if (if is_wide { sample.has_fixed_line(wanted) } else { fillings.is_empty() }) {
+  } else if (if is_wide { drawn.has_fixed_line(wanted) } else { fillings.is_empty() }) {
     expect (dealt.exit_code, dealt.stdout) == (3, "")
-  } else if not fillings.any(board => sample.has_move(board)) {
+  } else if not fillings.any(board => drawn.has_move(board)) {
     expect (dealt.exit_code, dealt.stdout) == (1, "")
   } else {
     expect (dealt.exit_code, dealt.stderr) == (0, "")
     printed = dealt.stdout.split_text("\n\n")
     expect printed.size == 3
-    for board in printed { expect_playable(sample, fillings, board) }
+    for board in printed { expect_playable(drawn, fillings, board) }
   }
 }
 
 test "prints playable boards for a generated level, if it has any" (sketch: Sketch) with scenarios {
-  with_tool(() => for is_wide in [false, true] { expect_model_deals(sketch.sample(), is_wide) })
+  with_tool(() => for is_wide in [false, true] { expect_model_deals(sketch.level(), is_wide) })
 }
 
 test "prints the model's boards for generated puts" (sketch: Sketch, picks: [(u8, u8); 4])
     with scenarios {
-  sample = sketch.sample()
-  wanted = sample.puts_from(picks)
+  drawn = sketch.level()
+  wanted = drawn.puts_from(picks)
   with_tool(
     () => for is_wide in [false, true] {
-      for count in 1..=wanted.size { expect_model_deals(sample, is_wide, wanted[..count]) }
+      for count in 1..=wanted.size { expect_model_deals(drawn, is_wide, wanted[..count]) }
     }
   )
 }
@@ -199,17 +199,17 @@ test "blames a generated line on the tiles that make it, at any size" (
   sketch: Sketch,
   picks: [(u8, u8); 4],
 ) with scenarios {
-  small = sketch.sample()
-  drawn = small.puts_from(picks)
+  small = sketch.level()
+  picked = small.puts_from(picks)
 
   // Few generated puts make a line, so the last choice has three in a row.
   in_a_row = List.filled_by(min(3, small.rows[0].size), x => model.Put { y: 0, x, letter: 'R' })
-  wanted = each(drawn[..0], drawn[..1], drawn[..], in_a_row[..])
+  wanted = each(picked[..0], picked[..1], picked[..], in_a_row[..])
   if not (small.allows(wanted) and small.has_fixed_line(wanted)) { return }
 
   // With this many open cells beside and below it, no level can be swept.
   rows = small.rows.map(row => concat([row, ".".repeat(20)]))
-  large = Sample { ..small, rows: rows + List.filled(20, List.filled(rows[0].size, u8('.'))) }
+  large = model.Level { ..small, rows: rows + List.filled(20, List.filled(rows[0].size, u8('.'))) }
   level = if each(false, true) { large.text() } else { small.text() }
   command = if wanted.is_empty() { each("odds -", "deal -") } else { "deal -{options_for(wanted)}" }
   with_tool(
@@ -225,7 +225,7 @@ test "blames a generated line on the tiles that make it, at any size" (
 
 test "prints playable boards for the chosen levels that have any" with scenarios {
   is_wide = each(false, true)
-  with_tool(() => for sample in model.chosen_samples() { expect_model_deals(sample, is_wide) })
+  with_tool(() => for drawn in model.chosen_levels() { expect_model_deals(drawn, is_wide) })
 }
 
 fn put_options(values: Str) -> Text { values.words().map(value => " --put {value}").join("") }
@@ -313,7 +313,7 @@ const red_row = "colors RGBYPO\nRRR......\n" + ".........\n".repeat(8)
 
 test "puts that make a line are reported as that, on a level too large to sweep" with scenarios {
   rows = "##.....##/#.......#/........./...R.R.../....#..../...B.B.../........./#.......#/##.....##"
-  meadow = Sample { colors: "RGBYPO", rows: model.drawing(rows) }.text()
+  meadow = model.Level("RGBYPO", rows).text()
   with_tool(() => {
     expect run_command("deal - --seed 1{put_options("3,3,R 3,4,R 3,5,R")}", input: meadow)
       == refusal(
@@ -368,7 +368,7 @@ test "--wide deals a closely scripted 9 by 9 within the default attempts" with s
 
 test "--wide deals and samples a 9 by 9 with many fixed pairs, by default" with scenarios {
   rows = "RR.GG.BB./RR.GG.BB./........./GG.BB.RR./GG.BB.RR./........./BB.RR.GG./BB.RR.GG./........."
-  level = Sample { colors: "RGBYPO", rows: model.drawing(rows) }.text()
+  level = model.Level("RGBYPO", rows).text()
   with_tool(() => {
     dealt = run_command("deal - --wide --seed 1 -n 100", input: level)
     expect (dealt.exit_code, dealt.stderr) == (0, "")
@@ -393,11 +393,11 @@ test "--wide deals a level whose fixed pairs force nearly every open cell" with 
 
 test "--wide samples a level whose fixed pairs force every open cell" with scenarios {
   rows = model.drawing("RR.GG.RR.GG.RR.GG.RR.GG.RR/GG.RR.GG.RR.GG.RR.GG.RR.GG")
-  sample = Sample { colors: "RGB", rows }
-  expected = estimate_from(sample, rows.map(row => row.replace(".", "B")))
+  drawn = model.Level { colors: "RGB", rows }
+  expected = estimate_from(drawn, rows.map(row => row.replace(".", "B")))
     .replace("sample of 1", "sample of 200")
   with_tool(() => {
-    printed = run_command("odds - --wide --samples 200 --seed 1", input: sample.text())
+    printed = run_command("odds - --wide --samples 200 --seed 1", input: drawn.text())
     expect (printed.exit_code, unpadded(printed.stdout)) == (0, unpadded(expected))
   })
 }
@@ -433,7 +433,7 @@ test "a seed deals known boards of a level that's swept across" with scenarios {
 
 test "a seed deals a known wide board where fixed tiles rule colors out" with scenarios {
   rows = "##.....##/#.......#/........./...R.R.../....#..../...B.B.../........./#.......#/##.....##"
-  meadow = Sample { colors: "RGBYPO", rows: model.drawing(rows) }.text()
+  meadow = model.Level("RGBYPO", rows).text()
   board = """
     ##YBGRP##
     #OOGRPGR#
@@ -606,27 +606,25 @@ test "an estimate marks an open cell with ~, even if its color is forced" with s
 }
 
 test "a sample of one shows a filling of a generated level" (sketch: Sketch) with scenarios {
-  sample = sketch.sample()
-  fillings = sample.fillings()
+  drawn = sketch.level()
+  fillings = drawn.fillings()
   with_tool(() => {
-    printed =
-      run_command("odds - --wide --samples 1 --attempts 5000 --seed 1", input: sample.text())
+    printed = run_command("odds - --wide --samples 1 --attempts 5000 --seed 1", input: drawn.text())
     if fillings.is_empty() {
-      expect (printed.exit_code, printed.stdout)
-        == (if sample.has_fixed_line() { 3 } else { 1 }, "")
+      expect (printed.exit_code, printed.stdout) == (if drawn.has_fixed_line() { 3 } else { 1 }, "")
     } else {
       expect printed.exit_code == 0
       lines = unpadded(printed.stdout)
-      expect fillings.any(board => lines == unpadded(estimate_from(sample, board)))
+      expect fillings.any(board => lines == unpadded(estimate_from(drawn, board)))
     }
   })
 }
 
-fn estimate_from(sample: Sample, board: model.Drawing) -> Text {
+fn estimate_from(drawn: model.Level, board: model.Drawing) -> Text {
   var text = "Estimated from a sample of 1\n"
-  for color in sample.colors.bytes {
+  for color in drawn.colors.bytes {
     text.add("\nPercent with {Char(color)}:\n")
-    for y, row in sample.rows {
+    for y, row in drawn.rows {
       for x, cell in row {
         percent = if board[y][x] == color { 100 } else { 0 }
         text.add(match cell {

@@ -30,9 +30,18 @@ pub table Colors | count: Size | max_open_cells: Int {
 
 pub data Sketch { colors: Colors, width: Side, height: Side, symbols: [Symbol; 25] }
 
-pub data Sample { colors: Text, rows: Drawing }
+pub data Level { colors: Text, rows: Drawing }
 
-pub fn Sketch.sample(self) -> Sample {
+// Makes a level from its rows, with a slash between them. `times` repeats them down the level.
+pub fn Level.new(colors: Str, rows: Str, times: Size = 1) -> Level {
+  Level { colors, rows: drawing(List.filled(times, rows).join("/")) }
+}
+
+pub fn open_level(colors: Str, width: Size, height: Size) -> Level {
+  Level(colors, ".".repeat(width), times: height)
+}
+
+pub fn Sketch.level(self) -> Level {
   var rows = List<List<u8>>(), open_cells = 0
   for row in 0..@height {
     var line = List<u8>()
@@ -46,7 +55,7 @@ pub fn Sketch.sample(self) -> Sample {
     rows.push(line)
   }
 
-  Sample { colors: letters[..@colors.count], rows }
+  Level { colors: letters[..@colors.count], rows }
 }
 
 // Levels with more open cells or other fixed tiles than a generated one has, with a slash between
@@ -66,8 +75,8 @@ table Chosen | colors: Str | rows: Str {
   in_eight   | "RGBYPOWK"  | "K.K/W../#.W"
 }
 
-pub fn chosen_samples() -> List<Sample> {
-  Chosen.all.map(level => Sample { colors: level.colors, rows: drawing(level.rows) })
+pub fn chosen_levels() -> List<Level> {
+  Chosen.all.map(chosen => Level(chosen.colors, chosen.rows))
 }
 
 pub fn drawing(rows: Str) -> Drawing { rows.split('/').map(row => copy row.bytes) }
@@ -75,7 +84,7 @@ pub fn drawing(rows: Str) -> Drawing { rows.split('/').map(row => copy row.bytes
 pub fn text_of(rows: Drawing) -> Text { rows.map(row => "{row.utf8_lossy()}\n").join("") }
 
 // The contents of the level's file.
-pub fn Sample.text(self) -> Text { "colors {@colors}\n{text_of(@rows)}" }
+pub fn Level.text(self) -> Text { "colors {@colors}\n{text_of(@rows)}" }
 
 fn is_run(a: u8, b: u8, c: u8) -> Bool { a != '#' and a == b and a == c }
 
@@ -94,7 +103,7 @@ pub fn has_line(rows: Drawing) -> Bool {
 pub data Put { y: Int, x: Int, letter: u8 }
 
 // Each pick chooses a cell and a color. Most go to open cells, so that the puts are often allowed.
-pub fn Sample.puts_from(self, picks: [(u8, u8)]) -> List<Put> {
+pub fn Level.puts_from(self, picks: [(u8, u8)]) -> List<Put> {
   var cells = List<(Int, Int)>()
   for y, row in @rows {
     for x, cell in row {
@@ -113,21 +122,21 @@ pub fn has_puts(board: Drawing, puts: [Put]) -> Bool {
 }
 
 // No put would change a hole, a fixed tile or another put.
-pub fn Sample.allows(self, puts: [Put]) -> Bool {
+pub fn Level.allows(self, puts: [Put]) -> Bool {
   puts.all(
     put => [u8('.'), put.letter].has(@rows[put.y][put.x])
       and puts.all(other => (other.y, other.x) != (put.y, put.x) or other.letter == put.letter)
   )
 }
 
-pub fn Sample.has_fixed_line(self, puts: [Put] = []) -> Bool {
+pub fn Level.has_fixed_line(self, puts: [Put] = []) -> Bool {
   var known = @rows.map(row => row.replace(".", "#"))
   for put in puts { known[put.y][put.x] = put.letter }
   has_line(known)
 }
 
 // Tries every color in every open cell, and keeps the boards that have no line.
-pub fn Sample.fillings(self) -> List<Drawing> {
+pub fn Level.fillings(self) -> List<Drawing> {
   var found = List<Drawing>(), board = copy @rows
   for number in 0..@colors.size.pow(@rows.sum(row => row.count(cell => cell == '.'))) {
     var rest = number
@@ -146,7 +155,7 @@ pub fn Sample.fillings(self) -> List<Drawing> {
 }
 
 // Makes each swap of two open neighbors on a copy of the board, and looks for a line anywhere.
-pub fn Sample.has_move(self, board: Drawing) -> Bool {
+pub fn Level.has_move(self, board: Drawing) -> Bool {
   for y, row in @rows {
     for x in 0..row.size {
       if @is_move(board, y, x, y, x + 1) or @is_move(board, y, x, y + 1, x) { return true }
@@ -156,7 +165,7 @@ pub fn Sample.has_move(self, board: Drawing) -> Bool {
   false
 }
 
-pub fn Sample.is_move(self, board: Drawing, y: Int, x: Int, other_y: Int, other_x: Int) -> Bool {
+pub fn Level.is_move(self, board: Drawing, y: Int, x: Int, other_y: Int, other_x: Int) -> Bool {
   if other_y >= @rows.size or other_x >= @rows[0].size { return false }
   if @rows[y][x] != '.' or @rows[other_y][other_x] != '.' { return false }
 

@@ -1,7 +1,7 @@
 import ./boards { board_of, level_of }
 import ./model { Sketch }
 
-fn first_move(level: Str, board: Str) -> Move? { find(level_of(level), board_of(board)) }
+fn first_move(level: Str, board: Str) -> Move? { find(level_of("RGB", level), board_of(board)) }
 
 test first_move {
   "....", "RRGR"       => Move { row: 0, column: 2, direction: :right }
@@ -14,9 +14,9 @@ test first_move {
 }
 
 test "finds a move on the same boards as the model" (sketch: Sketch) {
-  sample = sketch.sample()
-  level = levels.parse(sample.text())
-  for board in sample.fillings().first_items(100) {
-    expect (find(level, boards.from_drawing(board)) is not none) == sample.has_move(board)
+  drawn = sketch.level()
+  level = boards.from_model(drawn)
+  for board in drawn.fillings().first_items(100) {
+    expect (find(level, boards.from_drawing(board)) is not none) == drawn.has_move(board)
   }
 }

@@ -2,7 +2,7 @@ import ./boards { level_of }
 import ./model { Sketch }
 
 fn letters_at(rows: Str, row: Int, column: Int) -> Text {
-  level = level_of(rows)
+  level = level_of("RGB", rows)
   tiles = match Picker(level) {
     :whole_palette => level.choices(row, column)
     :shortlists(lists) => lists[row][column]
@@ -27,19 +27,19 @@ test "a cell whose colors are all ruled out still has some to try" {
 }
 
 test "has shortlists just if some color in an open cell would make a line" (sketch: Sketch) {
-  sample = sketch.sample()
-  if sample.has_fixed_line() { return }
+  drawn = sketch.level()
+  if drawn.has_fixed_line() { return }
 
   var is_any_ruled_out = false
-  for y, row in sample.rows {
+  for y, row in drawn.rows {
     for x, cell in row {
-      for letter in sample.colors.bytes {
-        if cell == '.' and sample.has_fixed_line([model.Put { y, x, letter }]) {
+      for letter in drawn.colors.bytes {
+        if cell == '.' and drawn.has_fixed_line([model.Put { y, x, letter }]) {
           is_any_ruled_out = true
         }
       }
     }
   }
 
-  expect (Picker(levels.parse(sample.text())) is :shortlists(_)) == is_any_ruled_out
+  expect (Picker(boards.from_model(drawn)) is :shortlists(_)) == is_any_ruled_out
 }

@@ -1,10 +1,7 @@
 import big
+import ./boards { level_of, open_level }
 import ./model { Sketch }
 import ./sweep
-
-fn open_level(colors: Str, width: Size, height: Size) -> Level {
-  levels.parse("colors {colors}\n" + (".".repeat(width) + "\n").repeat(height))
-}
 
 test "a long level is swept along its length, whichever way it's drawn" {
   keeping = each(Keeping.all)
@@ -15,7 +12,7 @@ test "a long level is swept along its length, whichever way it's drawn" {
 }
 
 test "a level has the same count either way" (sketch: Sketch) {
-  level = levels.parse(sketch.sample().text())
+  level = boards.from_model(sketch.level())
   expect level.transposed().transposed() == level
   expect sweep.count(level.transposed()) == sweep.count(level)
 }
@@ -44,7 +41,7 @@ test "no amount of memory admits a level whose states don't fit in a digit" {
 
 test "holes and fixed tiles let a wider level fit" {
   // Only the three open columns have more than one mark, so the window has 8 * 8 * 8 states.
-  level = levels.parse("colors RGBY\n" + "#R.G#R.G#R.G\n#G.R#G.R#G.R\n".repeat(6))
+  level = level_of("RGBY", "#R.G#R.G#R.G/#G.R#G.R#G.R", times: 6)
   expect choose(level, :every_row, 1) succeeds
 }
 
@@ -63,7 +60,7 @@ test "no level in the README's table is slow to deal, nor a long one drawn eithe
 test "a level is slow to deal once its rows' ways times their length reach ten million" {
   // Each row has 5 * 5 * 5 * 5 ways and a hundred cells, though most are holes.
   (rows, expected) = each((159, false), (160, true))
-  level = levels.parse("colors RGBYP\n" + "....{"#".repeat(96)}\n".repeat(rows))
+  level = level_of("RGBYP", "...." + "#".repeat(96), times: rows)
   expect is_slow(level) == expected
   expect is_slow(level.transposed()) == expected
 }

@@ -20,7 +20,7 @@ test "a row or a column is digits alone" {
 
 test "fixes each put tile, in any order and however often it's given" {
   values = each("1,3,G 2,2,B", "2,2,B 1,3,G", "1,3,G 2,2,B 1,3,G", "1,3,G 2,1,R 2,2,B")
-  expect pin(level_of("#../R.."), puts_of(values)) == level_of("#.G/RB.")
+  expect pin(level_of("RGB", "#../R.."), puts_of(values)) == level_of("RGB", "#.G/RB.")
 }
 
 test "refuses a put that no board could have, and says which" {
@@ -39,7 +39,7 @@ test "refuses a put that no board could have, and says which" {
     ("1,3,B", Problem.two_colors),
   )
 
-  level = level_of("#../R..")
+  level = level_of("RGB", "#../R..")
   _ = pin(level, puts_of("1,3,G 2,1,R {value} 2,2,B")) catch mistake {
     expect mistake == Mistake { put: puts_of(value)[0], problem }
     return

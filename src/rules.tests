@@ -12,7 +12,7 @@ test has_line {
   "RGB/GRG/BGR" => false  // A diagonal isn't a line.
 }
 
-fn fits(board: Str, level: Str) -> Bool { board_of(board).fits(level_of(level)) }
+fn fits(board: Str, level: Str) -> Bool { board_of(board).fits(level_of("RGB", level)) }
 
 test fits {
   "R#B", "R#."     => true

@@ -1,21 +1,19 @@
-import ./levels
-import ./model { Sample, Sketch }
+import ./boards { level_of }
+import ./model { Sketch }
 
-fn expect_model_count(sample: Sample) {
-  expect "{count(levels.parse(sample.text()))}" == "{sample.fillings().size}"
+fn expect_model_count(drawn: model.Level) {
+  expect "{count(boards.from_model(drawn))}" == "{drawn.fillings().size}"
 }
 
 test "counts a generated level as the model does" (sketch: Sketch) {
-  expect_model_count(sketch.sample())
+  expect_model_count(sketch.level())
 }
 
 test "counts the chosen levels as the model does" {
-  for sample in model.chosen_samples() { expect_model_count(sample) }
+  for drawn in model.chosen_levels() { expect_model_count(drawn) }
 }
 
-fn count_of(colors: Str, rows: Str) -> Text {
-  "{count(levels.parse(Sample { colors, rows: model.drawing(rows) }.text()))}"
-}
+fn count_of(colors: Str, rows: Str) -> Text { "{count(level_of(colors, rows))}" }
 
 test count_of {
   "RGB", "RR.RR"   => "2"

@@ -1,15 +1,15 @@
 import ./boards
-import ./model { Sample, Sketch }
+import ./model { Sketch }
 
 test "finds a line of fixed tiles just where the model does" (sketch: Sketch) {
-  sample = sketch.sample()
-  expect has_fixed_line(levels.parse(sample.text())) == sample.has_fixed_line()
+  drawn = sketch.level()
+  expect has_fixed_line(boards.from_model(drawn)) == drawn.has_fixed_line()
 }
 
 test "a try gives only what the model finds to be a filling" (sketch: Sketch, seed: Int) {
-  sample = sketch.sample()
-  level = levels.parse(sample.text())
-  fillings = Set.of(sample.fillings().map(filling => boards.from_drawing(filling)))
+  drawn = sketch.level()
+  level = boards.from_model(drawn)
+  fillings = Set.of(boards.model_fillings(drawn))
   var rng = random.new(seed)
   picker = each(Picker.whole_palette, Picker(level))
   for _ in 0..50 {
@@ -27,9 +27,9 @@ test "a try is as likely to give one filling as another, and fails no more often
     ("RGBYPOWK", "..K/##."),
   )
 
-  sample = Sample { colors, rows: model.drawing(rows) }
-  level = levels.parse(sample.text())
-  fillings = sample.fillings().map(filling => boards.from_drawing(filling))
+  drawn = model.Level(colors, rows)
+  level = boards.from_model(drawn)
+  fillings = boards.model_fillings(drawn)
   times_each = 100
 
   var rng = random.new(1), seen = Map<Board, Int>()
@@ -49,10 +49,10 @@ test "shortlists favor no filling, and spare the tries that two fixed tiles woul
     ("RGBYP", "RR.GG/##.../##.##", 3 * 5 * 5 * 5 * 5),
   )
 
-  sample = Sample { colors, rows: model.drawing(rows) }
-  level = levels.parse(sample.text())
+  drawn = model.Level(colors, rows)
+  level = boards.from_model(drawn)
   picker = Picker(level)
-  fillings = sample.fillings().map(filling => boards.from_drawing(filling))
+  fillings = boards.model_fillings(drawn)
   times_each = 100
 
   var rng = random.new(1), seen = Map<Board, Int>()
