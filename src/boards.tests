@@ -1,5 +1,6 @@
 // Makes the program's levels and boards from short drawings, with a slash between rows, and
 // judges how evenly boards were drawn.
+import random { Rng }
 import ./levels { Color, Level }
 import ./model
 import ./rules { Board }
@@ -26,8 +27,21 @@ pub fn model_fillings(drawn: model.Level) -> List<Board> {
   drawn.fillings().map(filling => from_drawing(filling))
 }
 
+const times_each = 100
+
+// Expects `draw` to give just these boards, each about once in every `one_in` calls.
+pub fn expect_even(expected: [Board], one_in: Int, draw: fn(edit Rng) -> Board?) {
+  var rng = random.new(1), seen = Map<Board, Int>()
+  for _ in 0..one_in * times_each {
+    if draw(edit rng) is some(board) { seen.increment(board) }
+  }
+
+  expect Set.of(seen.keys()) == Set.of(expected)
+  expect is_even(seen.values())
+}
+
 // A chi-squared test: an even deal is within four standard deviations of the mean.
-pub fn is_even(times_seen: [Int], times_each: Int) -> Bool {
+fn is_even(times_seen: [Int]) -> Bool {
   chi_squared = F64(times_seen.sum(times => (times - times_each).pow(2))) / F64(times_each)
   freedom = F64(times_seen.size - 1)
   chi_squared < freedom + 4.0 * (2.0 * freedom).sqrt()

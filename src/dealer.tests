@@ -29,6 +29,12 @@ test "deals only boards that the model finds playable" (sketch: Sketch, seed: In
   }
 }
 
+fn expect_even_deals(playable: [Board], level: Level, pinned: Level, source: Source) {
+  boards.expect_even(playable, one_in: playable.size, (edit rng) => {
+    deal(level, pinned, source, 1000, edit rng)?.board else panic("playable boards are common here")
+  })
+}
+
 test "deals every playable board about as often as any other" {
   // Choosing each tile evenly in turn would favor the boards with pairs, which limit later choices.
   (colors, rows) =
@@ -36,17 +42,7 @@ test "deals every playable board about as often as any other" {
   drawn = model.Level(colors, rows)
   level = boards.from_model(drawn)
   source = source_of(level, is_wide: each(false, true))
-  playable = playable_boards(drawn)
-  times_each = 100
-
-  var rng = random.new(1), seen = Map<Board, Int>()
-  for _ in 0..playable.size * times_each {
-    dealt = deal(level, level, source, 1000, edit rng) else panic("playable boards are common here")
-    seen.increment(dealt.board)
-  }
-
-  expect Set.of(seen.keys()) == Set.of(playable)
-  expect boards.is_even(seen.values(), times_each)
+  expect_even_deals(playable_boards(drawn), level, level, source)
 }
 
 test "deals every playable board that has the put tiles about as often as any other" {
@@ -59,17 +55,8 @@ test "deals every playable board that has the put tiles about as often as any ot
   ])
   source = each(Source.numbered(fillings_of(pinned)), Source.wide(Picker(pinned)))
   playable = playable_boards(drawn).filter(board => board.rows[0][1..3].all(tile => tile == 1))
-  times_each = 100
-
-  var rng = random.new(1), seen = Map<Board, Int>()
-  for _ in 0..playable.size * times_each {
-    dealt =
-      deal(level, pinned, source, 1000, edit rng) else panic("playable boards are common here")
-    seen.increment(dealt.board)
-  }
-
-  expect playable.size >= 20 and Set.of(seen.keys()) == Set.of(playable)
-  expect boards.is_even(seen.values(), times_each)
+  expect playable.size >= 20
+  expect_even_deals(playable, level, pinned, source)
 }
 
 test "gives up on a level that has no move" {

@@ -17,6 +17,14 @@ test "a try gives only what the model finds to be a filling" (sketch: Sketch, se
   }
 }
 
+// `choices` is how many ways the picker has to color the level's open cells.
+fn expect_even_tries(drawn: model.Level, picker: Picker, choices: Int) {
+  level = boards.from_model(drawn)
+  boards.expect_even(boards.model_fillings(drawn), one_in: choices, (edit rng) => {
+    try_filling(level, picker, edit rng)
+  })
+}
+
 test "a try is as likely to give one filling as another, and fails no more often than it must" {
   // Lines can run across and down, and through fixed tiles that come before or after an open cell.
   (colors, rows) = each(
@@ -27,18 +35,7 @@ test "a try is as likely to give one filling as another, and fails no more often
     ("RGBYPOWK", "..K/##."),
   )
 
-  drawn = model.Level(colors, rows)
-  level = boards.from_model(drawn)
-  fillings = boards.model_fillings(drawn)
-  times_each = 100
-
-  var rng = random.new(1), seen = Map<Board, Int>()
-  for _ in 0..colors.size.pow(rows.count(".")) * times_each {
-    if try_filling(level, :whole_palette, edit rng) is some(board) { seen.increment(board) }
-  }
-
-  expect Set.of(seen.keys()) == Set.of(fillings)
-  expect boards.is_even(seen.values(), times_each)
+  expect_even_tries(model.Level(colors, rows), :whole_palette, colors.size.pow(rows.count(".")))
 }
 
 test "shortlists favor no filling, and spare the tries that two fixed tiles would end" {
@@ -50,16 +47,5 @@ test "shortlists favor no filling, and spare the tries that two fixed tiles woul
   )
 
   drawn = model.Level(colors, rows)
-  level = boards.from_model(drawn)
-  picker = Picker(level)
-  fillings = boards.model_fillings(drawn)
-  times_each = 100
-
-  var rng = random.new(1), seen = Map<Board, Int>()
-  for _ in 0..choices * times_each {
-    if try_filling(level, picker, edit rng) is some(board) { seen.increment(board) }
-  }
-
-  expect Set.of(seen.keys()) == Set.of(fillings)
-  expect boards.is_even(seen.values(), times_each)
+  expect_even_tries(drawn, Picker(boards.from_model(drawn)), choices)
 }
