@@ -2,15 +2,26 @@
 import server/scenarios { CommandResult, run_command, start_command, write_file }
 import ./model { Sketch }
 
-const files = [
-  ("strip", "colors RGB\n...\n"),
-  ("garden", "colors RGBY\n#....#\n..R...\n...#..\n.Y....\n"),
-  ("ragged", "colors RGB\n...\n..\n"),
-  ("gapped", "colors RGB\n...\n...\n   \n...\n"),
-]
+const strip = model.Level("RGB", "...")
+const garden = model.Level("RGBY", "#....#/..R.../...#../.Y....")
 
-fn with_tool(scene: fn()) {
-  scenarios.run(main, autostart: false, files: files.map(x => (x.0, x.1.bytes)), scene)
+const meadow = model.Level(
+  "RGBYPO",
+  "##.....##/#.......#/........./...R.R.../....#..../...B.B.../........./#.......#/##.....##",
+)
+
+// It's much wider than it's tall, so it's swept across.
+const corridor =
+  model.Level("RGBY", "....#....R.....#..../..G......R......Y.../#.......#..........#")
+
+// Its fixed tiles make no line, but every color in its one open cell does.
+const unfillable = model.Level("RGB", "RR.GG/##B##/##B##")
+
+fn with_tool(scene: fn()) { scenarios.run(main, autostart: false, scene) }
+
+// Runs a command with the level on its standard input.
+fn run_on(level: model.Level, command: Str) -> CommandResult {
+  run_command(command, input: level.text())
 }
 
 fn refusal(exit_code: u8, message: Str) -> CommandResult {
@@ -19,31 +30,30 @@ fn refusal(exit_code: u8, message: Str) -> CommandResult {
 
 test "counts a level from a file or from standard input" with scenarios {
   with_tool(() => {
+    write_file("strip", strip.text())
     expect run_command("count strip") == CommandResult { stdout: "24\n" }
-    expect run_command("count -", input: "colors RGBY\n.\n#\n") == CommandResult { stdout: "4\n" }
+    expect run_on(model.Level("RGBY", "./#"), "count -") == CommandResult { stdout: "4\n" }
   })
 }
 
-const long_level = "colors RGBY\n....#....R.....#....\n..G......R......Y...\n#.......#..........#\n"
-
 test "counts a level that's much wider than it's tall" with scenarios {
   with_tool(() => {
-    expect run_command("count -", input: long_level)
+    expect run_on(corridor, "count -")
       == CommandResult { stdout: "146096711284532519769130498167\n" }
   })
 }
 
 test "a level may have up to eight colors" with scenarios {
   with_tool(() => {
-    expect run_command("count -", input: "colors RGBYPOWK\nK..\n.#.\n..W\n...\n")
+    expect run_on(model.Level("RGBYPOWK", "K../.#./..W/..."), "count -")
       == CommandResult { stdout: "120578599\n" }
-    expect run_command("count -", input: "colors RGBYPOWKC\n...\n")
+    expect run_on(model.Level("RGBYPOWKC", "..."), "count -")
       == refusal(2, "line 1: the colors must be three to eight different letters or digits")
   })
 }
 
 test "prints the odds of each color in each cell" with scenarios {
-  level = "colors RGB\nRR.#\n.#..\n"
+  level = model.Level("RGB", "RR.#/.#..")
   percentages = """
     Fillings with no line: 54
 
@@ -61,8 +71,8 @@ test "prints the odds of each color in each cell" with scenarios {
 
     """
   with_tool(() => {
-    expect run_command("odds -", input: level) == CommandResult { stdout: percentages }
-    expect run_command("odds - --exact", input: level).stdout
+    expect run_on(level, "odds -") == CommandResult { stdout: percentages }
+    expect run_on(level, "odds - --exact").stdout
       .contains("Fillings with R:\n54  54   0   #\n18   #  18  18\n")
   })
 }
@@ -86,7 +96,7 @@ test "rounds a percentage that's a tie to the even tenth" with scenarios {
 
     """
   with_tool(() => {
-    expect run_command("odds -", input: "colors RGB\nBB...\nG...#\n")
+    expect run_on(model.Level("RGB", "BB.../G...#"), "odds -")
       == CommandResult { stdout: percentages }
   })
 }
@@ -132,7 +142,7 @@ test "prints the model's tallies for a generated level" (sketch: Sketch) with sc
   }
 
   with_tool(() => {
-    printed = run_command("odds - --exact", input: drawn.text())
+    printed = run_on(drawn, "odds - --exact")
     if fillings.is_empty() {
       expect (printed.exit_code, printed.stdout) == (3, "")
     } else {
@@ -157,14 +167,14 @@ fn expect_playable(drawn: model.Level, fillings: [model.Drawing], printed: Str) 
   expect drawn.is_move(board, y, x, y + Int(direction == "down"), x + Int(direction == "right"))
 }
 
-fn options_for(wanted: [model.Put]) -> Text {
+fn put_options(wanted: [model.Put]) -> Text {
   wanted.map(put => " --put {put.y + 1},{put.x + 1},{Char(put.letter)}").join("")
 }
 
 fn expect_model_deals(drawn: model.Level, is_wide: Bool, wanted: [model.Put] = []) {
   fillings = drawn.fillings().filter(board => model.has_puts(board, wanted))
-  options = (if is_wide { " --wide --attempts 5000" } else { "" }) + options_for(wanted)
-  dealt = run_command("deal - -n 3 --seed 7 --show-move{options}", input: drawn.text())
+  options = (if is_wide { " --wide --attempts 5000" } else { "" }) + put_options(wanted)
+  dealt = run_on(drawn, "deal - -n 3 --seed 7 --show-move{options}")
   if not drawn.allows(wanted) {
     expect (dealt.exit_code, dealt.stdout) == (2, "")
     expect dealt.stderr.contains("--put")
@@ -210,11 +220,11 @@ test "blames a generated line on the tiles that make it, at any size" (
   // With this many open cells beside and below it, no level can be swept.
   rows = small.rows.map(row => concat([row, ".".repeat(20)]))
   large = model.Level { ..small, rows: rows + List.filled(20, List.filled(rows[0].size, u8('.'))) }
-  level = if each(false, true) { large.text() } else { small.text() }
-  command = if wanted.is_empty() { each("odds -", "deal -") } else { "deal -{options_for(wanted)}" }
+  level = each(small, large)
+  command = if wanted.is_empty() { each("odds -", "deal -") } else { "deal -{put_options(wanted)}" }
   with_tool(
     () => for option in ["", " --wide"] {
-      refused = run_command(command + option, input: level)
+      refused = run_on(level, command + option)
       expect (refused.exit_code, refused.stdout) == (3, "")
       expect refused.stderr.contains("fixed") == small.has_fixed_line()
       expect refused.stderr.contains("--put") == not small.has_fixed_line()
@@ -228,57 +238,57 @@ test "prints playable boards for the chosen levels that have any" with scenarios
   with_tool(() => for drawn in model.chosen_levels() { expect_model_deals(drawn, is_wide) })
 }
 
-fn put_options(values: Str) -> Text { values.words().map(value => " --put {value}").join("") }
-
 test "a put tile is dealt where it was put, and the player may swap it" with scenarios {
-  command = "deal -{put_options("3,1,R 3,2,R 3,4,R")} --seed 1 --show-move{each("", " --wide")}"
+  level = model.Level("RGB", "##R#/##R#/..../##B#/##B#")
+  command = "deal - --put 3,1,R --put 3,2,R --put 3,4,R --seed 1 --show-move{each("", " --wide")}"
   with_tool(() => {
-    expect run_command(command, input: "colors RGB\n##R#\n##R#\n....\n##B#\n##B#\n")
+    expect run_on(level, command)
       == CommandResult { stdout: "##R#\n##R#\nRRGR\n##B#\n##B#\nswap row 3, column 2 right\n" }
   })
 }
 
 test "puts apply to every board, and may fill the whole level" with scenarios {
-  options = put_options("4,4,Y 4,3,P 4,2,B 4,1,G 3,5,Y 3,4,P 3,2,Y 3,1,B 2,5,R 2,4,G 2,3,R 2,2,R")
-    + put_options("2,1,P 1,5,G 1,4,B 1,3,Y 1,2,O")
-    + each("", " --wide")
+  options = put_options(model.puts_in(".OYBG/PRRGR/BY.PY/GBPY.").reversed()) + each("", " --wide")
   board = "#OYBG\nPRRGR\nBYOPY\nGBPY#\nswap row 2, column 4 right\n"
   with_tool(() => {
-    write_file("level.txt", "colors RGBYPO\n#....\n.....\n..O..\n....#\n")
+    write_file("level.txt", model.Level("RGBYPO", "#..../...../..O../....#").text())
     expect run_command("deal level.txt{options} -n 2 --seed 5 --show-move")
       == CommandResult { stdout: "{board}\n{board}" }
   })
 }
 
 test "a put may be repeated, and its color may be a digit" with scenarios {
-  options = put_options("1,12,2 1,9,2 1,10,4 1,11,2 1,9,2")
+  command = "deal - --put 1,12,2 --put 1,9,2 --put 1,10,4 --put 1,11,2 --put 1,9,2 --seed 9"
   with_tool(() => {
-    expect run_command("deal -{options} --seed 9", input: "colors 1234\n3#######....\n")
+    expect run_on(model.Level("1234", "3#######...."), command)
       == CommandResult { stdout: "3#######2422\n" }
   })
 }
 
 test "a fixed tile stays fixed when its own color is put on it" with scenarios {
-  command = "deal -{put_options("1,1,R 1,2,R 1,3,G 1,4,R")} --seed 1 --attempts 1"
+  command = "deal -{put_options(model.puts_in("RRGR"))} --seed 1 --attempts 1"
   with_tool(() => {
-    expect run_command(command, input: "colors RGB\nRR..\n") == CommandResult { stdout: "RRGR\n" }
-    expect run_command(command, input: "colors RGB\n...R\n").exit_code == 1
+    expect run_on(model.Level("RGB", "RR.."), command) == CommandResult { stdout: "RRGR\n" }
+    expect run_on(model.Level("RGB", "...R"), command).exit_code == 1
   })
 }
 
 test "refuses a put that no board could have" with scenarios {
-  (level, values, message) = each(
-    ("..../....", "3,2,R", "3,2,R: that cell is outside the level"),
-    ("..../....", "1,2,r", "1,2,r: that isn't one of the level's colors"),
-    ("..../....", "2,4,R 1,1,B 2,4,G", "2,4,G: another --put gives that cell another color"),
-    (".#../....", "1,2,R", "1,2,R: that cell is a hole"),
-    ("GGG./....", "1,2,R", "1,2,R: that cell has a fixed tile of another color"),
+  (rows, options, message) = each(
+    ("..../....", "--put 3,2,R", "3,2,R: that cell is outside the level"),
+    ("..../....", "--put 1,2,r", "1,2,r: that isn't one of the level's colors"),
+    (
+      "..../....",
+      "--put 2,4,R --put 1,1,B --put 2,4,G",
+      "2,4,G: another --put gives that cell another color",
+    ),
+    (".#../....", "--put 1,2,R", "1,2,R: that cell is a hole"),
+    ("GGG./....", "--put 1,2,R", "1,2,R: that cell has a fixed tile of another color"),
   )
 
-  command = "deal -{put_options(values)}{each("", " --seed 1", " --wide --seed 1")}"
+  command = "deal - {options}{each("", " --seed 1", " --wide --seed 1")}"
   with_tool(() => {
-    expect run_command(command, input: "colors RGB\n{level.replace("/", "\n")}\n")
-      == refusal(2, "--put {message}")
+    expect run_on(model.Level("RGB", rows), command) == refusal(2, "--put {message}")
   })
 }
 
@@ -293,69 +303,66 @@ test "refuses a put that's malformed, or given to count or odds" with scenarios 
   )
 
   with_tool(() => {
-    refused = run_command(command, input: "colors RGB\n....\n....\n")
+    refused = run_on(model.Level("RGB", "..../...."), command)
     expect (refused.exit_code, refused.stdout) == (2, "")
     expect refused.stderr.contains("--put")
   })
 }
 
-test "puts that make a line deal nothing, and the level isn't blamed" with scenarios {
-  options = put_options(each("1,2,G 1,3,G 1,4,G", "2,2,R 2,4,R")) + each("", " --wide")
+test "puts that make a line get the blame, and not the level or its size" with scenarios {
+  (level, options) = each(
+    (garden, "--put 1,2,G --put 1,3,G --put 1,4,G"),
+    (garden, "--put 2,2,R --put 2,4,R"),
+    (meadow, "--seed 1 --put 3,3,R --put 3,4,R --put 3,5,R"),
+  )
+
   with_tool(() => {
-    expect run_command("deal garden{options}") == refusal(
+    expect run_on(level, "deal - {options}{each("", " --wide")}") == refusal(
       3,
       "with the --put tiles in place, every way to fill this level has a ready-made line",
     )
   })
 }
 
-const red_row = "colors RGBYPO\nRRR......\n" + ".........\n".repeat(8)
+// These are too large to sweep.
+const red_row = model.Level("RGBYPO", "RRR......" + "/.........".repeat(8))
 
-test "puts that make a line are reported as that, on a level too large to sweep" with scenarios {
-  rows = "##.....##/#.......#/........./...R.R.../....#..../...B.B.../........./#.......#/##.....##"
-  meadow = model.Level("RGBYPO", rows).text()
-  with_tool(() => {
-    expect run_command("deal - --seed 1{put_options("3,3,R 3,4,R 3,5,R")}", input: meadow)
-      == refusal(
-        3,
-        "with the --put tiles in place, every way to fill this level has a ready-made line",
-      )
-  })
-}
+const orange_column =
+  model.Level("RGBYPO", "........./".repeat(6) + "........O/........O/........O")
 
 test "fixed tiles that make a line get the blame, and not the size or a put" with scenarios {
-  level = each(red_row, "colors RGB\nRRR..\n.....\n")
-  command = each("odds -", "deal - --seed 1", "deal - --seed 1 --put 2,1,G") + each("", " --wide")
+  level = each(red_row, orange_column, model.Level("RGB", "RRR../....."))
+  command = each(
+    "odds -",
+    "odds - --wide",
+    "odds - --wide --seed 1",
+    "deal - --seed 1",
+    "deal - --seed 1 --wide",
+    "deal - --seed 1 --put 2,1,G",
+    "deal - --seed 1 --put 2,1,G --wide",
+  )
+
   with_tool(() => {
-    expect run_command(command, input: level)
-      == refusal(3, "this level's fixed tiles already make a line")
+    expect run_on(level, command) == refusal(3, "this level's fixed tiles already make a line")
   })
 }
 
 test "a mistaken put is reported before a line is, and count reports no line" with scenarios {
   with_tool(() => {
-    expect run_command("deal - --seed 1 --put 10,1,G{each("", " --wide")}", input: red_row)
+    expect run_on(red_row, "deal - --seed 1 --put 10,1,G{each("", " --wide")}")
       == refusal(2, "--put 10,1,G: that cell is outside the level")
-    expect run_command("count -", input: red_row).exit_code == 2
-    expect run_command("count -", input: "colors RGB\nRRR..\n") == CommandResult { stdout: "0\n" }
+    expect run_on(red_row, "count -").exit_code == 2
+    expect run_on(model.Level("RGB", "RRR.."), "count -") == CommandResult { stdout: "0\n" }
   })
 }
 
 test "--wide deals a closely scripted 9 by 9 within the default attempts" with scenarios {
   // With any color in each other cell, hardly one try in a million would have no line.
-  script = model.drawing("RR.GG.RR./RR.GG.RR./........./GG.RR.GG./GG.RR.GG./........./".repeat(2))
-  var wanted = List<model.Put>()
-  for y, row in script[..9] {
-    for x, letter in row {
-      if letter != '.' { wanted.push(model.Put { y, x, letter }) }
-    }
-  }
-
+  pairs = "RR.GG.RR./RR.GG.RR./........."
+  wanted = model.puts_in("{pairs}/GG.RR.GG./GG.RR.GG./........./{pairs}")
   with_tool(() => {
-    dealt = run_command(
-      "deal - --wide -n 20 --seed 1{options_for(wanted)}",
-      input: "colors RGBYPO\n" + ".........\n".repeat(9),
-    )
+    dealt =
+      run_on(model.open_level("RGBYPO", 9, 9), "deal - --wide -n 20 --seed 1{put_options(wanted)}")
     expect (dealt.exit_code, dealt.stderr) == (0, "")
     printed = dealt.stdout.trim().split_text("\n\n")
     expect printed.size == 20
@@ -368,13 +375,13 @@ test "--wide deals a closely scripted 9 by 9 within the default attempts" with s
 
 test "--wide deals and samples a 9 by 9 with many fixed pairs, by default" with scenarios {
   rows = "RR.GG.BB./RR.GG.BB./........./GG.BB.RR./GG.BB.RR./........./BB.RR.GG./BB.RR.GG./........."
-  level = model.Level("RGBYPO", rows).text()
+  level = model.Level("RGBYPO", rows)
   with_tool(() => {
-    dealt = run_command("deal - --wide --seed 1 -n 100", input: level)
+    dealt = run_on(level, "deal - --wide --seed 1 -n 100")
     expect (dealt.exit_code, dealt.stderr) == (0, "")
-    expect dealt == run_command("deal - --wide --seed 1 -n 100 --put 1,1,R", input: level)
+    expect dealt == run_on(level, "deal - --wide --seed 1 -n 100 --put 1,1,R")
 
-    sampled = run_command("odds - --wide --seed 1 --samples 100", input: level)
+    sampled = run_on(level, "odds - --wide --seed 1 --samples 100")
     expect (sampled.exit_code, sampled.stderr) == (0, "")
   })
 }
@@ -382,33 +389,31 @@ test "--wide deals and samples a 9 by 9 with many fixed pairs, by default" with 
 test "--wide deals a level whose fixed pairs force nearly every open cell" with scenarios {
   (pairs, filled) = (".GG.RR".repeat(4) + ".GG", "BGGBRR".repeat(4) + "BGG")
   holes = "##GG" + "#".repeat(30)
+  level = model.Level("RGB", "RR..#RR{pairs}/##GG#RR{pairs}/{holes}")
   board = "RRBR#RR{filled}\n##GG#RR{filled}\n{holes}\nswap row 1, column 3 right\n"
   with_tool(() => {
-    expect run_command(
-      "deal - --wide -n 2 --seed 1 --show-move",
-      input: "colors RGB\nRR..#RR{pairs}\n##GG#RR{pairs}\n{holes}\n",
-    ) == CommandResult { stdout: "{board}\n{board}" }
+    expect run_on(level, "deal - --wide -n 2 --seed 1 --show-move")
+      == CommandResult { stdout: "{board}\n{board}" }
   })
 }
 
 test "--wide samples a level whose fixed pairs force every open cell" with scenarios {
-  rows = model.drawing("RR.GG.RR.GG.RR.GG.RR.GG.RR/GG.RR.GG.RR.GG.RR.GG.RR.GG")
-  drawn = model.Level { colors: "RGB", rows }
-  expected = estimate_from(drawn, rows.map(row => row.replace(".", "B")))
+  drawn = model.Level("RGB", "RR.GG.RR.GG.RR.GG.RR.GG.RR/GG.RR.GG.RR.GG.RR.GG.RR.GG")
+  expected = estimate_from(drawn, drawn.rows.map(row => row.replace(".", "B")))
     .replace("sample of 1", "sample of 200")
   with_tool(() => {
-    printed = run_command("odds - --wide --samples 200 --seed 1", input: drawn.text())
+    printed = run_on(drawn, "odds - --wide --samples 200 --seed 1")
     expect (printed.exit_code, unpadded(printed.stdout)) == (0, unpadded(expected))
   })
 }
 
 test "a seed repeats a run, and one without a seed says which it took" with scenarios {
-  command = each("deal garden -n 2", "deal garden -n 2 --wide", "odds garden --wide --samples 50")
+  command = each("deal - -n 2", "deal - -n 2 --wide", "odds - --wide --samples 50")
   with_tool(() => {
-    first = run_command(command)
+    first = run_on(garden, command)
     seed = first.stderr.trim().trim_prefix("quiet-boards: dealing with --seed ")
-    expect run_command("{command} --seed {seed}") == CommandResult { stdout: first.stdout }
-    expect run_command(command).stdout != first.stdout
+    expect run_on(garden, "{command} --seed {seed}") == CommandResult { stdout: first.stdout }
+    expect run_on(garden, command).stdout != first.stdout
   })
 }
 
@@ -426,14 +431,11 @@ test "a seed deals known boards of a level that's swept across" with scenarios {
 
     """
   with_tool(() => {
-    expect run_command("deal - -n 2 --seed 11 --show-move", input: long_level)
-      == CommandResult { stdout: boards }
+    expect run_on(corridor, "deal - -n 2 --seed 11 --show-move") == CommandResult { stdout: boards }
   })
 }
 
 test "a seed deals a known wide board where fixed tiles rule colors out" with scenarios {
-  rows = "##.....##/#.......#/........./...R.R.../....#..../...B.B.../........./#.......#/##.....##"
-  meadow = model.Level("RGBYPO", rows).text()
   board = """
     ##YBGRP##
     #OOGRPGR#
@@ -448,8 +450,7 @@ test "a seed deals a known wide board where fixed tiles rule colors out" with sc
 
     """
   with_tool(() => {
-    expect run_command("deal - --wide --seed 2 --show-move", input: meadow)
-      == CommandResult { stdout: board }
+    expect run_on(meadow, "deal - --wide --seed 2 --show-move") == CommandResult { stdout: board }
   })
 }
 
@@ -466,8 +467,7 @@ test "the boards that were dealt before the attempts ran out stay printed" with 
 
     """
   with_tool(() => {
-    unlucky =
-      run_command("deal - -n 50 --attempts 10 --seed 2 --show-move", input: "colors RGB\n....\n")
+    unlucky = run_on(model.Level("RGB", "...."), "deal - -n 50 --attempts 10 --seed 2 --show-move")
     expect (unlucky.exit_code, unlucky.stdout) == (1, boards)
     expect unlucky.stderr.contains("in 10 attempts, with 3 of 50 dealt")
   })
@@ -475,54 +475,46 @@ test "the boards that were dealt before the attempts ran out stay printed" with 
 
 test "when the attempts run out, it doesn't say that no playable board exists" with scenarios {
   with_tool(() => {
-    expect run_command("deal strip --seed 1") == refusal(
+    expect run_on(strip, "deal - --seed 1") == refusal(
       1,
       "no playable board turned up in 1,000 attempts, with 0 of 1 dealt. More --attempts may still find one",
     )
-
-    // Few of this level's fillings have a move. The boards that were dealt before giving up are
-    // kept.
-    unlucky = run_command("deal - -n 50 --attempts 10 --seed 1", input: "colors RGB\n....")
-    expect unlucky.exit_code == 1
-    dealt = unlucky.stdout.split_text("\n\n").size
-    expect unlucky.stderr.contains("in 10 attempts, with {dealt} of 50 dealt")
   })
 }
 
-test "where no color is ruled out, a seed gives the wide results that it always has"
-    with scenarios {
+test "a seed gives known wide boards and estimates where no color is ruled out" with scenarios {
   first = "#GBRR#\nGYRBYY\nYBB#YR\nGYRRGG\nswap row 3, column 1 right\n"
   second = "#RGBG#\nGBRBYG\nRBY#YY\nRYBRBY\nswap row 2, column 5 right\n"
   with_tool(() => {
-    expect run_command("deal garden --wide -n 2 --seed 1 --show-move")
+    expect run_on(garden, "deal - --wide -n 2 --seed 1 --show-move")
       == CommandResult { stdout: "{first}\n{second}" }
-    expect run_command("odds garden --wide --seed 1").stdout.lines()[3]
+    expect run_on(garden, "odds - --wide --seed 1").stdout.lines()[3]
       == "    #  ~25.7  ~21.3  ~25.4  ~26.2      #"
   })
 }
 
-test "with --put, a seed deals the wide board that it always has" with scenarios {
+test "a seed deals a known wide board with a put" with scenarios {
   with_tool(() => {
-    expect run_command("deal - --wide --seed 1 --put 1,1,R", input: "colors RGBY\nRR....\n..G.G.\n")
+    expect run_on(model.Level("RGBY", "RR..../..G.G."), "deal - --wide --seed 1 --put 1,1,R")
       == CommandResult { stdout: "RRYBYY\nYBGBGY\n" }
   })
 }
 
 test "--wide deals the only playable board, with its move" with scenarios {
-  level = "colors RGBY\n##GG\n##GG\nRR..\n##BB\n##BB\n"
+  level = model.Level("RGBY", "##GG/##GG/RR../##BB/##BB")
   board = "##GG\n##GG\nRRYR\n##BB\n##BB\nswap row 3, column 3 right\n"
   with_tool(() => {
-    expect run_command("deal - --wide -n 2 --seed 7 --show-move", input: level)
+    expect run_on(level, "deal - --wide -n 2 --seed 7 --show-move")
       == CommandResult { stdout: "{board}\n{board}" }
   })
 }
 
 test "--wide deals a level that's too wide to sweep, whatever --memory says" with scenarios {
-  level = "colors RGBYPO\n" + "............\n".repeat(12)
+  level = model.open_level("RGBYPO", 12, 12)
   with_tool(() => {
-    dealt = run_command("deal - --wide --seed 1 --memory 1", input: level)
+    dealt = run_on(level, "deal - --wide --seed 1 --memory 1")
     expect (dealt.exit_code, dealt.stderr) == (0, "")
-    expect dealt == run_command("deal - --wide --seed 1", input: level)
+    expect dealt == run_on(level, "deal - --wide --seed 1")
 
     board = dealt.stdout.lines().map(line => copy line.bytes)
     expect board.map(row => row.size) == List.filled(12, 12)
@@ -531,35 +523,29 @@ test "--wide deals a level that's too wide to sweep, whatever --memory says" wit
 }
 
 test "--wide runs out of attempts on a level with no filling, and claims no more" with scenarios {
-  level = "colors RGB\nRR.GG\n##B##\n##B##\n"
   with_tool(() => {
-    expect run_command("deal - --wide --seed 1 --attempts 50", input: level) == refusal(
+    expect run_on(unfillable, "deal - --wide --seed 1 --attempts 50") == refusal(
       1,
       "no playable board turned up in 50 attempts, with 0 of 1 dealt. More --attempts may still find one",
     )
   })
 }
 
-test "--wide keeps the boards that it dealt before its attempts ran out" with scenarios {
+test "a run that gives up has printed the boards that a shorter run would" with scenarios {
+  // Few of the first level's fillings have a move.
+  (level, mode, boards, attempts) =
+    each((model.Level("RGB", "...."), "", 50, 10), (garden, " --wide", 500, 12))
   with_tool(() => {
-    unlucky = run_command("deal garden --wide -n 500 --attempts 12 --seed 1")
+    unlucky = run_on(level, "deal -{mode} -n {boards} --attempts {attempts} --seed 1")
     expect unlucky.exit_code == 1 and unlucky.stdout != ""
     dealt = unlucky.stdout.split_text("\n\n").size
-    expect unlucky.stderr.contains("in 12 attempts, with {dealt} of 500 dealt")
-    expect run_command("deal garden --wide -n {dealt} --seed 1").stdout == unlucky.stdout
-  })
-}
-
-test "--wide exits with 3 if the fixed tiles make a line" with scenarios {
-  level = "colors RGBYPO\n" + ".........\n".repeat(6) + "........O\n".repeat(3)
-  with_tool(() => {
-    expect run_command("{each("deal", "odds")} - --wide --seed 1", input: level)
-      == refusal(3, "this level's fixed tiles already make a line")
+    expect unlucky.stderr.contains("in {attempts} attempts, with {dealt} of {boards} dealt")
+    expect run_on(level, "deal -{mode} -n {dealt} --seed 1").stdout == unlucky.stdout
   })
 }
 
 test "an estimate marks an open cell with ~, even if its color is forced" with scenarios {
-  level = "colors RGBYP\n##B##\n##B##\nRR.GG\n##Y##\n##Y##\n"
+  level = model.Level("RGBYP", "##B##/##B##/RR.GG/##Y##/##Y##")
   estimate = """
     Estimated from a sample of 1200
 
@@ -600,7 +586,7 @@ test "an estimate marks an open cell with ~, even if its color is forced" with s
 
     """
   with_tool(() => {
-    expect run_command("odds - --wide --samples 1200 --seed 3", input: level)
+    expect run_on(level, "odds - --wide --samples 1200 --seed 3")
       == CommandResult { stdout: estimate }
   })
 }
@@ -609,7 +595,7 @@ test "a sample of one shows a filling of a generated level" (sketch: Sketch) wit
   drawn = sketch.level()
   fillings = drawn.fillings()
   with_tool(() => {
-    printed = run_command("odds - --wide --samples 1 --attempts 5000 --seed 1", input: drawn.text())
+    printed = run_on(drawn, "odds - --wide --samples 1 --attempts 5000 --seed 1")
     if fillings.is_empty() {
       expect (printed.exit_code, printed.stdout) == (if drawn.has_fixed_line() { 3 } else { 1 }, "")
     } else {
@@ -642,9 +628,9 @@ fn estimate_from(drawn: model.Level, board: model.Drawing) -> Text {
 }
 
 test "an estimate takes 10,000 samples by default, whatever --memory says" with scenarios {
-  level = "colors RGBYPOWK\n" + "......\n".repeat(6)
+  level = model.open_level("RGBYPOWK", 6, 6)
   with_tool(() => {
-    printed = run_command("odds - --wide --seed 1 --memory 1", input: level)
+    printed = run_on(level, "odds - --wide --seed 1 --memory 1")
     expect (printed.exit_code, printed.stderr) == (0, "")
     expect printed.stdout.starts_with("Estimated from a sample of 10000\n\nPercent with R:\n~1")
   })
@@ -652,16 +638,12 @@ test "an estimate takes 10,000 samples by default, whatever --memory says" with 
 
 test "when a sample's attempts run out, no estimate is printed" with scenarios {
   with_tool(() => {
-    expect run_command(
-      "odds - --wide --seed 1 --attempts 50",
-      input: "colors RGB\nRR.GG\n##B##\n##B##\n",
+    expect run_on(unfillable, "odds - --wide --seed 1 --attempts 50") == refusal(
+      1,
+      "no filling turned up in 50 attempts, with 0 of 10000 sampled. More --attempts may still find one",
     )
-      == refusal(
-        1,
-        "no filling turned up in 50 attempts, with 0 of 10000 sampled. More --attempts may still find one",
-      )
 
-    unlucky = run_command("odds garden --wide --seed 1 --attempts 12")
+    unlucky = run_on(garden, "odds - --wide --seed 1 --attempts 12")
     expect (unlucky.exit_code, unlucky.stdout) == (1, "")
     expect not unlucky.stderr.contains("with 0 of")
   })
@@ -669,17 +651,17 @@ test "when a sample's attempts run out, no estimate is printed" with scenarios {
 
 test "refuses options that don't go together" with scenarios {
   (command, reason) = each(
-    ("odds garden --wide --exact", "can't be used with --exact"),
-    ("count garden --wide", "unknown option --wide"),
-    ("odds garden --samples 10000", "--samples needs --wide"),
-    ("odds garden --exact --seed 1", "--seed needs --wide"),
-    ("odds garden --attempts 1000000", "--attempts needs --wide"),
-    ("odds garden --wide --samples 0", "--samples"),
-    ("odds garden --wide --attempts 0", "--attempts"),
+    ("odds - --wide --exact", "can't be used with --exact"),
+    ("count - --wide", "unknown option --wide"),
+    ("odds - --samples 10000", "--samples needs --wide"),
+    ("odds - --exact --seed 1", "--seed needs --wide"),
+    ("odds - --attempts 1000000", "--attempts needs --wide"),
+    ("odds - --wide --samples 0", "--samples"),
+    ("odds - --wide --attempts 0", "--attempts"),
   )
 
   with_tool(() => {
-    refused = run_command(command)
+    refused = run_on(garden, command)
     expect (refused.exit_code, refused.stdout) == (2, "")
     expect refused.stderr.contains(reason)
   })
@@ -687,16 +669,15 @@ test "refuses options that don't go together" with scenarios {
 
 test "refuses numbers that make no sense" with scenarios {
   with_tool(() => {
-    refused = run_command("deal garden {each("-n 0", "--attempts 0", "--seed -1", "--memory 0")}")
+    refused = run_on(garden, "deal - {each("-n 0", "--attempts 0", "--seed -1", "--memory 0")}")
     expect (refused.exit_code, refused.stdout) == (2, "")
   })
 }
 
 test "a level that can't avoid a line has a count of 0, no odds and no deal" with scenarios {
-  level = "colors RGB\nRR.GG\n##B##\n##B##\n"
   with_tool(() => {
-    expect run_command("count -", input: level) == CommandResult { stdout: "0\n" }
-    expect run_command(each("odds -", "deal -"), input: level)
+    expect run_on(unfillable, "count -") == CommandResult { stdout: "0\n" }
+    expect run_on(unfillable, each("odds -", "deal -"))
       == refusal(3, "every way to fill this level has a ready-made line")
   })
 }
@@ -704,6 +685,7 @@ test "a level that can't avoid a line has a count of 0, no odds and no deal" wit
 test "refuses a level that's missing or malformed" with scenarios {
   with_tool(() => {
     expect run_command("count x") == refusal(2, "\"x\": no such file or folder")
+    write_file("ragged", "colors RGB\n...\n..\n")
     expect run_command("count ragged") == refusal(2, "line 3: this row isn't as long as the first")
   })
 }
@@ -725,39 +707,42 @@ test "refuses rows that are indented differently" with scenarios {
 test "refuses a blank line between rows" with scenarios {
   message = "a blank line can't come between rows. Draw holes as '#'"
   with_tool(() => {
+    write_file("gapped", "colors RGB\n...\n...\n   \n...\n")
     expect run_command("{each("count", "odds", "deal")} gapped") == refusal(2, "line 4: {message}")
     expect run_command("odds -", input: "colors RGB\r\n...\r\n\r\n  ..X.\r\n")
       == refusal(2, "line 3: {message}")
   })
 }
 
-test "counts those shapes when their holes are drawn as '#'" with scenarios {
+test "counts slanted and split levels whose holes are drawn as '#'" with scenarios {
   with_tool(() => {
-    expect run_command("count -", input: "colors RGB\nR..##\n#R..#\n##R..\n")
+    expect run_on(model.Level("RGB", "R..##/#R..#/##R.."), "count -")
       == CommandResult { stdout: "480\n" }
-    expect run_command("count -", input: "colors RGB\n...##\n#...#\n##...\n")
+    expect run_on(model.Level("RGB", "...##/#...#/##..."), "count -")
       == CommandResult { stdout: "12288\n" }
-    expect run_command("count -", input: "colors RGB\n...\n...\n###\n...\n")
+    expect run_on(model.Level("RGB", ".../.../###/..."), "count -")
       == CommandResult { stdout: "13824\n" }
   })
 }
 
 test "white space around the whole board changes no answer" with scenarios {
   square = "\n colors RGB\r\n\r\n    ...  \r\n    ...\r\n    ... \r\n  \r\n\r\n"
-  garden = "colors RGBY\n\n\t#....#\n\t..R... \n\t...#..\n\t.Y....\n\n"
+  indented = "colors RGBY\n\n\t#....#\n\t..R... \n\t...#..\n\t.Y....\n\n"
   with_tool(() => {
     expect run_command("count -", input: square) == CommandResult { stdout: "9750\n" }
-    expect run_command("odds -", input: garden) == run_command("odds garden")
-    expect run_command("deal - --seed 1", input: garden)
+
+    write_file("garden", garden.text())
+    expect run_command("odds -", input: indented) == run_command("odds garden")
+    expect run_command("deal - --seed 1", input: indented)
       == CommandResult { stdout: "#YYGG#\nGBRYGG\nRRG#BG\nGYGBBR\n" }
   })
 }
 
 test "refuses a level that's too large" with scenarios {
   with_tool(() => {
-    expect run_command("count - --memory 100", input: "colors RGBY\n" + "........\n".repeat(8))
+    expect run_on(model.open_level("RGBY", 8, 8), "count - --memory 100")
       == refusal(2, "this level needs about 1152 MB, and --memory allows 100")
-    expect run_command("count -", input: "colors RGBY\n" + "............\n".repeat(12))
+    expect run_on(model.open_level("RGBY", 12, 12), "count -")
       == refusal(2, "this level is too wide to sweep in either direction")
   })
 }
@@ -769,10 +754,10 @@ test "odds and deal suggest trying --wide on a level that's too large" with scen
   )
 
   with_tool(() => {
-    expect run_command(command, input: "colors RGBYPO\n" + "............\n".repeat(12))
+    expect run_on(model.open_level("RGBYPO", 12, 12), command)
       == refusal(2, "this level is too wide to sweep in either direction. {advice}")
 
-    refused = run_command(command, input: "colors RGBY\n" + ".........\n".repeat(9))
+    refused = run_on(model.open_level("RGBY", 9, 9), command)
     expect (refused.exit_code, refused.stdout) == (2, "")
     expect refused.stderr.ends_with("MB, and --memory allows 4000. {advice}\n")
   })
@@ -800,6 +785,7 @@ test "prints the help, for the tool or for one command" with scenarios {
 
 test "a reader that goes away ends the tool with 141" with scenarios {
   with_tool(() => {
+    write_file("strip", strip.text())
     process = start_command(each("count strip", "--help"))
     process.close_output()
     expect process.wait_for_exit(1m) == 141

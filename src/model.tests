@@ -102,6 +102,18 @@ pub fn has_line(rows: Drawing) -> Bool {
 // A tile that's put in a cell. Unlike on the command line, y and x count from 0.
 pub data Put { y: Int, x: Int, letter: u8 }
 
+// Gives a put for each letter in these rows, in reading order.
+pub fn puts_in(rows: Str) -> List<Put> {
+  var puts = List<Put>()
+  for y, row in drawing(rows) {
+    for x, letter in row {
+      if letter != '.' { puts.push(Put { y, x, letter }) }
+    }
+  }
+
+  puts
+}
+
 // Each pick chooses a cell and a color. Most go to open cells, so that the puts are often allowed.
 pub fn Level.puts_from(self, picks: [(u8, u8)]) -> List<Put> {
   var cells = List<(Int, Int)>()
