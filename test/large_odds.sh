@@ -1,9 +1,9 @@
 #!/bin/sh
 # Works out the odds of the level in large.sh. Together they could take over a minute.
 set -eu
+. "$(dirname "$0")/helpers.sh"
 
-echo 'colors RGBY' > level
-for _ in 1 2 3 4 5 6 7 8; do echo '........' >> level; done
+open_square 8 | write_level RGBY
 
 # A separate program, with 128-bit numbers, gave the same count.
 count=1746318157739207960020334502970025928

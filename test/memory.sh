@@ -1,11 +1,9 @@
 #!/bin/sh
 # Checks that a run stays within the least --memory that's accepted for it.
 set -eu
+. "$(dirname "$0")/helpers.sh"
 
-if ! /usr/bin/time -f %M -o peak true 2> /dev/null; then
-  echo 'measuring the peak needs GNU time' > "$SKIP_FILE"
-  exit 0
-fi
+need_gnu_time
 
 # Runs a command on the level with a --memory, checks its exit code, and prints its peak in bytes.
 peak_of() {
@@ -26,61 +24,60 @@ expect_covered() {
   fi
 }
 
-# Writes a level, given its name, its colors, how often to repeat the rows, and those rows.
-draw() {
-  name=$1 colors=$2 times=$3
-  shift 3
-  echo "colors $colors" > level
-  for _ in $(seq "$times"); do printf '%s\n' "$@"; done >> level
+# Starts a case, given its name, its level's colors, how often to repeat the rows, and those rows.
+start_case() {
+  name=$1 colors=$2
+  shift 2
+  repeated_rows "$@" | write_level "$colors"
 }
 
 expect_all_covered() {
   for command in count odds 'deal --seed 1'; do expect_covered "$command" 0; done
 }
 
-draw 'an open square in four colors' RGBY 7 .......
+start_case 'an open square in four colors' RGBY 7 .......
 expect_all_covered
 
-draw 'an open square in three colors' RGB 8 ........
+start_case 'an open square in three colors' RGB 8 ........
 expect_all_covered
 
-draw 'an open square in five colors' RGBYP 5 .....
+start_case 'an open square in five colors' RGBYP 5 .....
 expect_all_covered
 
 # With many colors and few columns, the links between states weigh about as much as the tables.
 for colors in RGBYPO RGBYPOW RGBYPOWK; do
-  draw "a level of four columns in $colors" $colors 12 ....
+  start_case "a level of four columns in $colors" $colors 12 ....
   expect_all_covered
 done
 
-draw 'a level of three columns in eight colors' RGBYPOWK 40 ...
+start_case 'a level of three columns in eight colors' RGBYPOWK 40 ...
 expect_all_covered
 
-draw 'a long level with holes and fixed tiles' RGBY 10 ..... .R... ..... ...#. .....
+start_case 'a long level with holes and fixed tiles' RGBY 10 ..... .R... ..... ...#. .....
 expect_all_covered
 
 # Counts of one digit, so the lists that a row is swept through outweigh the tables.
-draw 'a level that is nearly all fixed' RGB 4 .RRRRRRRRRRRRRRRRRR
-for _ in $(seq 20); do echo RRRRRRRRRRRRRRRRRRR; done >> level
+start_case 'a level that is nearly all fixed' RGB 4 .RRRRRRRRRRRRRRRRRR
+repeated_rows 20 RRRRRRRRRRRRRRRRRRR >> level
 expect_covered count 0
 
 # The same with no line of fixed tiles, which odds would refuse without a sweep.
-draw 'a cross in a checkerboard' RGB 1 R.RGRGRGRG .......... R.RGRGRGRG
-for _ in 1 2 3; do printf '%s\n' G.GRGRGRGR R.RGRGRGRG; done >> level
+start_case 'a cross in a checkerboard' RGB 1 R.RGRGRGRG .......... R.RGRGRGRG
+repeated_rows 3 G.GRGRGRGR R.RGRGRGRG >> level
 echo G.GRGRGRGR >> level
 expect_covered odds 0
 
 # Few states, so the tallies of the odds weigh about as much as the tables.
-draw 'a long, thin level' RGB 1000 .#.# '#.#.'
+start_case 'a long, thin level' RGB 1000 .#.# '#.#.'
 expect_covered odds 0
 
 # Nothing above the first row narrows it, so the dealer lists nearly a million ways to fill it.
-draw 'a wide row' RGB 1 .............
-for _ in $(seq 12); do echo .############; done >> level
+start_case 'a wide row' RGB 1 .............
+repeated_rows 12 .############ >> level
 expect_all_covered
 
 # Nearly all of the memory is in tables of a few hundred states, which the allocator rounds up most.
-draw 'a long level with small tables' RGBY 200 '##RR' .... '##..' '..##' '##..' ....
+start_case 'a long level with small tables' RGBY 200 '##RR' .... '##..' '..##' '##..' ....
 expect_covered odds 0
 expect_covered 'deal --seed 1' 0
 
@@ -101,7 +98,7 @@ for colors in RGB RGBY; do
       times=$(awk "BEGIN { print int(sqrt(2e7 / ($states + 16) / ($lone + $pairs))) }")
       even=$(repeated $lone '.#') odd=$(repeated $lone '#.')
       fixed=$(repeated $pairs 'R#') open=$(repeated $pairs '.#') holes=$(repeated $pairs '##')
-      draw "a long level in $colors with up to $states states" $colors "$times" \
+      start_case "a long level in $colors with up to $states states" $colors "$times" \
         "$even$fixed" "$odd$open" "$even$open" "$odd$holes" "$even$open" "$odd$open"
 
       # With only lone cells there's no move, so the dealer gives up.

@@ -1,20 +1,9 @@
 #!/bin/sh
 # Checks that deal says so, once, when its attempts will be slow, and then goes on as usual.
 set -eu
+. "$(dirname "$0")/helpers.sh"
 
 notice='quiet-boards: each attempt at this level may be slow. Try --wide, which may be much quicker'
-
-# Writes a square level, given its colors, its side, and an awk test for whether the cell in row y
-# and column x is open. The others are holes.
-draw() {
-  echo "colors $1" > level
-  awk -v side="$2" "BEGIN {
-    for (y = 0; y < side; y++) {
-      for (x = 0; x < side; x++) printf \"%s\", ($3) ? \".\" : \"#\"
-      print \"\"
-    }
-  }" >> level
-}
 
 # Deals the level with the options that follow the exit code and how many notices to expect.
 expect_deal() {
@@ -27,7 +16,7 @@ expect_deal() {
     || { echo "$*: expected $expected, but got $got, for"; cat level; exit 1; }
 }
 
-draw RGBYPO 9 'y % 8 == 0 || x % 8 == 0'
+square 9 'y % 8 == 0 || x % 8 == 0 ? "." : "#"' | write_level RGBYPO
 expect_deal 0 1 --show-move
 test "$(cat err)" = "$notice"
 diff - out <<'END'
@@ -50,10 +39,10 @@ expect_deal 0 0 $(for x in 2 4 6 8; do echo "--put 1,$x,R --put 9,$x,R"; done)
 
 # These islands have no move, wherever the holes begin.
 for offset in 0 2; do
-  draw RGBY 14 "y % 3 != $offset && x % 3 != $offset"
+  square 14 "y % 3 != $offset && x % 3 != $offset ? \".\" : \"#\"" | write_level RGBY
   expect_deal 1 1 --attempts 2
   test "$(head -n 1 err)" = "$notice"
 done
 
-draw RGBY 7 1
+open_square 7 | write_level RGBY
 expect_deal 0 0 -n 100

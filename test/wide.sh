@@ -1,16 +1,13 @@
 #!/bin/sh
 # Runs --wide on full-size levels, each of which has to take under 5 seconds and 100 MB.
 set -eu
+. "$(dirname "$0")/helpers.sh"
 
-if ! /usr/bin/time -f %M -o used true 2> /dev/null; then
-  echo 'measuring a run needs GNU time' > "$SKIP_FILE"
-  exit 0
-fi
+need_gnu_time
 
 # Runs a command on an open square, given its colors and its side, and saves its output in out.
 expect_quick() {
-  echo "colors $2" > level
-  for _ in $(seq "$3"); do printf "%$3s\n" | tr ' ' .; done >> level
+  open_square "$3" | write_level "$2"
   expect_level_quick "$@"
 }
 
@@ -24,12 +21,8 @@ expect_level_quick() {
 
 expect_boards() {
   expect_quick 'deal -n 100' "$1" "$2"
-
-  # With a board on each line of a file, a cell is a side's length from the one below it.
-  awk -v RS= '{ gsub("\n", ""); print }' out > joined
-  test "$(sort -u joined | grep -cxE "[$1]{$(($2 * $2))}")" = 100
-  test "$(grep -c '\(.\)\1\1' out)" = 0
-  test "$(grep -c "\(.\).\{$(($2 - 1))\}\1.\{$(($2 - 1))\}\1" joined)" = 0
+  test "$(joined_boards out | sort -u | grep -cxE "[$1]{$(($2 * $2))}")" = 100
+  expect_no_line out "$2"
 }
 
 for colors in RGBYP RGBYPO RGBYPOW RGBYPOWK; do expect_boards $colors 12; done
@@ -42,8 +35,9 @@ test "$(head -n 1 out)" = 'Estimated from a sample of 10000'
 test "$(tr ' ' '\n' < out | grep -cxE '~(18|19|20|21)\.[0-9]')" = 405
 
 # With any color in each open cell, hardly one try in a million would have no line.
-echo 'colors RGBYPO' > level
-for pairs in RR.GG.BB. GG.BB.RR. BB.RR.GG.; do printf '%s\n' $pairs $pairs .........; done >> level
+for pairs in RR.GG.BB. GG.BB.RR. BB.RR.GG.; do
+  printf '%s\n' $pairs $pairs .........
+done | write_level RGBYPO
 expect_level_quick 'deal -n 100' RGBYPO 9
 test "$(grep -c . out)" = 900
 expect_level_quick odds RGBYPO 9
