@@ -13,9 +13,8 @@ import ./pickers { Picker }
 import ./plans { Keeping, Plan }
 import ./puts { Put }
 import ./report
-import ./rules { Board, fills, is_quiet, lists_fillings }
+import ./rules { Board, fills, fixed_tiles_line_up, is_quiet, lists_fillings }
 import ./sweep
-import ./wide { fixed_tiles_line_up }
 
 // All output goes through `print`, and only the commands and the help call that.
 claim never uses Stdout except [print, cli.read, cli.report]
@@ -142,7 +141,7 @@ fn refuse_fixed_line(level: Level) {
     fails Failure { exit: :no_filling, .. } and has_no_filling(level)
   }
 
-  if wide.has_fixed_line(level) {
+  if rules.has_fixed_line(level) {
     fail Failure { exit: :no_filling, message: "this level's fixed tiles already make a line" }
   }
 }
@@ -280,7 +279,7 @@ fn apply_puts(level: Level, wanted: [Put]) -> Level {
   }
 
   pinned = pin_puts(level, wanted)
-  if wide.has_fixed_line(pinned) {
+  if rules.has_fixed_line(pinned) {
     refuse_fixed_line(level)  // The puts are blamed only if the level has no line without them.
     fail nothing_to_deal(wanted)
   }

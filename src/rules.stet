@@ -1,5 +1,5 @@
 // The rules of the game, each stated as a spec function and then as code that's proved to match it.
-import ./levels { Level, Tile }
+import ./levels { Cell, Level, Tile }
 
 pub data Board { rows: List<List<Tile>> }
 
@@ -24,6 +24,19 @@ pub spec fn line_starts_at(board: Board, row: Int, column: Int) -> Bool {
 pub spec fn is_quiet(board: Board) -> Bool {
   every row in 0..board.rows.size {
     every column in 0..board.rows[row].size { not line_starts_at(board, row, column) }
+  }
+}
+
+spec fn are_fixed_alike(a: Cell, b: Cell, c: Cell) -> Bool { a is :fixed(_) and a == b and a == c }
+
+// The fixed tiles alone make a line.
+pub spec fn fixed_tiles_line_up(level: Level) -> Bool {
+  any row in 0..level.rows.size {
+    any column in 0..level.width {
+      cell = level.rows[row][column]
+      are_fixed_alike(cell, level.cell(row, column + 1), level.cell(row, column + 2))
+        or are_fixed_alike(cell, level.cell(row + 1, column), level.cell(row + 2, column))
+    }
   }
 }
 
@@ -71,7 +84,15 @@ pub fn Board.has_line(self) -> Bool {
   false
 }
 
-pub fn Board.fits(self, level: Level) -> Bool {
+pub fn has_fixed_line(level: Level) -> Bool {
+  claim result == fixed_tiles_line_up(level)
+
+  Board { rows: level.rows.map(cells => cells.map(cell => cell.fixed_tile())) }.has_line()
+}
+
+// The program never calls this. It's here to check the spec function `fills`, which most claims
+// rest on. The two are proved to agree, so the examples in rules.tests catch a slip in either.
+fn Board.fits(self, level: Level) -> Bool {
   claim result == fills(self, level)
 
   if @rows.size != level.rows.size { return false }

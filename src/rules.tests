@@ -1,4 +1,5 @@
 import ./boards { board_of, level_of }
+import ./model { Sketch }
 
 fn has_line(rows: Str) -> Bool { board_of(rows).has_line() }
 
@@ -12,6 +13,12 @@ test has_line {
   "RGB/GRG/BGR" => false  // A diagonal isn't a line.
 }
 
+test "finds a line of fixed tiles just where the model does" (sketch: Sketch) {
+  drawn = sketch.level()
+  expect has_fixed_line(boards.from_model(drawn)) == drawn.has_fixed_line()
+}
+
+// These are examples of the spec function `fills`, which `Board.fits` is proved to equal.
 fn fits(board: Str, level: Str) -> Bool { board_of(board).fits(level_of("RGB", level)) }
 
 test fits {

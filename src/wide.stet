@@ -5,28 +5,9 @@
 // try's result. Redrawing just one cell or row, or avoiding the colors that would make a line with
 // the tiles drawn so far, would favor some of them.
 import random { Rng }
-import ./levels { Cell, Level, Tile }
+import ./levels { Level, Tile }
 import ./pickers { Picker, suits }
 import ./rules { Board, fills, is_line, is_quiet, tile_at }
-
-spec fn are_fixed_alike(a: Cell, b: Cell, c: Cell) -> Bool { a is :fixed(_) and a == b and a == c }
-
-// The fixed tiles alone make a line.
-pub spec fn fixed_tiles_line_up(level: Level) -> Bool {
-  any row in 0..level.rows.size {
-    any column in 0..level.width {
-      cell = level.rows[row][column]
-      are_fixed_alike(cell, level.cell(row, column + 1), level.cell(row, column + 2))
-        or are_fixed_alike(cell, level.cell(row + 1, column), level.cell(row + 2, column))
-    }
-  }
-}
-
-pub fn has_fixed_line(level: Level) -> Bool {
-  claim result == fixed_tiles_line_up(level)
-
-  Board { rows: level.rows.map(cells => cells.map(cell => cell.fixed_tile())) }.has_line()
-}
 
 // Makes one try. Returns none if it had a line.
 pub inline fn try_filling(level: Level, picker: Picker, edit rng: Rng) -> Board? {

@@ -1,11 +1,6 @@
 import ./boards
 import ./model { Sketch }
 
-test "finds a line of fixed tiles just where the model does" (sketch: Sketch) {
-  drawn = sketch.level()
-  expect has_fixed_line(boards.from_model(drawn)) == drawn.has_fixed_line()
-}
-
 test "a try gives only what the model finds to be a filling" (sketch: Sketch, seed: Int) {
   drawn = sketch.level()
   level = boards.from_model(drawn)
