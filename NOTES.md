@@ -18,18 +18,17 @@ None.
    is exactly true.
 
 ## Other rules
-- Fixed and put tiles count in lines. Diagonals don't, and no tile swaps across a hole.
 - A level may have blank lines before its first row and after its last, white space after any line
   and before its colors, CR LF and a byte-order mark. White space means spaces, tabs, CRs and form
   feeds, so a no-break space is refused as an unknown cell.
-- Every row has the same length. Colors are ASCII, and upper and lower case are different colors.
+- Colors are ASCII, and upper and lower case are different colors.
 - Of several faults in a level, the one on the earliest line is reported. A gap between rows is at
   its first blank line, and a row's indentation is reported before its other faults.
 - A put's row and column are digits alone, with no sign or space.
-- `odds` and `deal` report the first of these that applies: a mistake in a put, a line of fixed
-  tiles, a line that needs a put tile, and the level's size. The message for a line has `fixed` in
-  the first case and `--put` in the second, and never both. `count` refuses no level for a line, but
-  may refuse that level for its size.
+- `odds` and `deal` report a mistaken put first, then a line of fixed or put tiles, and then the
+  level's size. If the fixed tiles make a line by themselves, the message has `fixed` and not
+  `--put`, and otherwise it has `--put`. To `count`, such a level isn't a mistake: it has a count of
+  0, unless it's refused for its size.
 - `odds` and `deal` suggest `--wide` when they refuse a level as too large, and `count` doesn't.
   It's only ever offered as something to try.
 - These are refused: `--wide` on `count`, and `--samples`, `--seed` or `--attempts` on `odds`
@@ -40,7 +39,6 @@ None.
 - Boards are dealt independently, so one run can deal the same board twice. A sample's fillings are
   drawn independently too.
 - A put that repeats a fixed tile doesn't change the boards that a seed deals with `--wide`.
-- With `--wide`, attempts that have a line and attempts that have no move count against one limit.
 - If the attempts run out partway through a run, the boards that were already dealt stay printed,
   but no estimate is printed from part of a sample.
 - `deal` warns of slow attempts before it counts the fillings, so a level that turns out to have
