@@ -272,8 +272,9 @@ attempts in a row gave no playable board, and a sample only after that many gave
 make a line, `odds` and `deal` always stop for that reason, and print nothing on standard output.
 With `--wide`, that's the only time they do.
 
-**The warning of slow attempts comes once, before the first attempt,** if `deal` judges the level to
-be slow, and otherwise not at all. That it judges by the rule above is only tested.
+**The warning of slow attempts comes in time.** When `deal` starts its attempts, it has warned once
+if it judged the level to be slow, and otherwise it hasn't. That it judges by the rule above is only
+tested.
 
 ### Checked as it runs
 
